@@ -1,0 +1,3 @@
+// Reads and writes shapes as well-known text (WKT), such as POLYGON((0 0, 4 0, 4 3, 0 0)).
+
+pub module
