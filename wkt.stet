@@ -2,8 +2,20 @@
 
 pub module
 
+import ./src/errors
+import ./src/geometry
 import ./src/points
+import ./src/shapes
 
+pub type Shape = shapes.Shape
+pub type Geometry = geometry.Geometry
+pub type Polygon = geometry.Polygon
+pub type Ring = geometry.Ring
+pub type Line = geometry.Line
+pub type Point = points.Point
 pub type Coordinate = points.Coordinate
 pub type Dimensions = points.Dimensions
-pub type Point = points.Point
+
+pub type Error = errors.Error
+pub type Problem = errors.Problem
+pub type Place = errors.Place

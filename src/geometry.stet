@@ -1,0 +1,37 @@
+// The seven kinds of shape, as plain lists of points that haven't been checked.
+
+import ./points { Point }
+
+pub type Line = List<Point>
+
+// A boundary. Its last point repeats its first.
+pub type Ring = List<Point>
+
+// The outline, and then any holes.
+pub type Polygon = List<Ring>
+
+// EMPTY is an empty list, or none for a point.
+pub type Geometry =
+  | point(Point?)
+  | line_string(Line)
+  | polygon(Polygon)
+  | multi_point(List<Point?>)
+  | multi_line_string(List<Line>)
+  | multi_polygon(List<Polygon>)
+  | collection(List<Geometry>)
+
+// How many collections can be inside one another. Each takes room on the stack, which would
+// otherwise overflow on a long enough text.
+pub const max_nesting = 100
+
+pub const min_line_points = 2
+
+// A triangle's corners, and the first of them again.
+pub const min_ring_points = 4
+
+// Whether a ring ends where it starts. The measure may differ, since it often grows along the way.
+pub fn is_closed(ring: [Point]) -> Bool {
+  [first, ..] = ring else return false
+  last = ring[ring.size - 1]
+  first.x == last.x and first.y == last.y and first.z == last.z
+}

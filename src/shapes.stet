@@ -1,0 +1,131 @@
+// A geometry that's known to keep the rules. Every Shape comes from `Shape.new`.
+
+import ./errors { Error, Level }
+import ./geometry { Geometry, is_closed, max_nesting, min_line_points, min_ring_points }
+import ./points { Dimensions, Point }
+
+// The dimensions are kept beside the geometry because an empty shape has them too.
+pub type Shape { pub readonly dimensions: Dimensions, pub readonly geometry: Geometry }
+  claim is_valid(@geometry, @dimensions, 0)
+
+// Checks a geometry, and fails at the first point, line or ring that breaks a rule.
+pub fn Shape.new(dimensions: Dimensions, take geometry: Geometry) -> Shape fails Error {
+  claim succeeds == is_valid(old geometry, dimensions, 0)
+  claim if succeeds {
+    result.dimensions == dimensions and result.geometry == old geometry
+  }
+
+  check_geometry(geometry, dimensions, 0)
+  Shape { dimensions, geometry }
+}
+
+// `nesting` is the number of collections around this geometry.
+fn check_geometry(geometry: Geometry, dimensions: Dimensions, nesting: Size) fails Error {
+  claim succeeds == is_valid(geometry, dimensions, nesting)
+
+  match geometry {
+    :point(point) => check_lone_point(point, dimensions)
+    :line_string(line) => check_line(line, dimensions)
+    :polygon(rings) => check_polygon(rings, dimensions)
+    :multi_point(points) => check_each(points, :part, point => check_lone_point(point, dimensions))
+    :multi_line_string(lines) => check_each(lines, :part, line => check_line(line, dimensions))
+    :multi_polygon(parts) => check_each(parts, :part, rings => check_polygon(rings, dimensions))
+    :collection(members) => {
+      if nesting >= max_nesting { fail Error { problem: :too_many_collections } }
+      check_each(members, :part, member => check_geometry(member, dimensions, nesting + 1))
+    }
+  }
+}
+
+fn check_polygon(rings: [List<Point>], dimensions: Dimensions) fails Error {
+  claim succeeds == is_polygon(rings, dimensions)
+
+  check_each(rings, :ring, ring => check_ring(ring, dimensions))
+}
+
+fn check_ring(ring: [Point], dimensions: Dimensions) fails Error {
+  claim succeeds == is_ring(ring, dimensions)
+
+  check_points(ring, dimensions)
+
+  // A ring is only called unclosed if closing it would help.
+  if ring.size + 1 >= min_ring_points and not is_closed(ring) {
+    last = ring.size - 1
+    fail Error { problem: :unclosed_ring(ring[0], ring[last]) }.inside(:point, last)
+  }
+
+  if ring.size < min_ring_points { fail Error { problem: :short_ring(ring.size) } }
+}
+
+fn check_line(line: [Point], dimensions: Dimensions) fails Error {
+  claim succeeds == is_line(line, dimensions)
+
+  check_points(line, dimensions)
+  if 0 < line.size < min_line_points { fail Error { problem: :short_line(line.size) } }
+}
+
+fn check_lone_point(lone: Point?, dimensions: Dimensions) fails Error {
+  claim succeeds == is_lone_point(lone, dimensions)
+
+  if lone is some(point) { check_points([point], dimensions) }
+}
+
+fn check_points(points: [Point], dimensions: Dimensions) fails Error {
+  claim succeeds == all_have(points, dimensions)
+
+  check_each(points, :point, point => {
+    if point.dimensions() != dimensions {
+      fail Error { problem: :mixed_dimensions(dimensions, point.dimensions()) }
+    }
+  })
+}
+
+// Checks each item, and adds its number to the place of an error.
+inline fn check_each<T>(items: [T], level: Level, check: fn(T) fails Error) fails Error {
+  for index, item in items {
+    check(item) catch error { fail error.inside(level, index) }
+  }
+}
+
+// ## The rules
+// These are for claims. They share no helper or limit with the checks above.
+
+pub spec fn is_valid(geometry: Geometry, dimensions: Dimensions, nesting: Int) -> Bool {
+  match geometry {
+    :point(point) => is_lone_point(point, dimensions)
+    :line_string(line) => is_line(line, dimensions)
+    :polygon(rings) => is_polygon(rings, dimensions)
+    :multi_point(points) => every point in points { is_lone_point(point, dimensions) }
+    :multi_line_string(lines) => every line in lines { is_line(line, dimensions) }
+    :multi_polygon(parts) => every rings in parts { is_polygon(rings, dimensions) }
+    :collection(members) => nesting < 100
+      and every member in members { is_valid(member, dimensions, nesting + 1) }
+  }
+}
+
+spec fn is_polygon(rings: [List<Point>], dimensions: Dimensions) -> Bool {
+  every ring in rings { is_ring(ring, dimensions) }
+}
+
+spec fn is_ring(ring: [Point], dimensions: Dimensions) -> Bool {
+  ring.size >= 4 and is_same_spot(ring[0], ring[ring.size - 1]) and all_have(ring, dimensions)
+}
+
+spec fn is_line(line: [Point], dimensions: Dimensions) -> Bool {
+  line.size != 1 and all_have(line, dimensions)
+}
+
+spec fn is_lone_point(lone: Point?, dimensions: Dimensions) -> Bool {
+  if lone is some(point) { has_dimensions(point, dimensions) } else { true }
+}
+
+spec fn all_have(points: [Point], dimensions: Dimensions) -> Bool {
+  every point in points { has_dimensions(point, dimensions) }
+}
+
+spec fn has_dimensions(point: Point, dimensions: Dimensions) -> Bool {
+  (point.z is not none) == (dimensions is :xyz | :xyzm)
+    and (point.m is not none) == (dimensions is :xym | :xyzm)
+}
+
+pub spec fn is_same_spot(a: Point, b: Point) -> Bool { a.x == b.x and a.y == b.y and a.z == b.z }
