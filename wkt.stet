@@ -6,9 +6,11 @@ import ./src/errors
 import ./src/geometry
 import ./src/points
 import ./src/shapes
+import ./src/writer
 
 pub type Shape = shapes.Shape
 pub type Geometry = geometry.Geometry
+pub type Kind = geometry.Kind
 pub type Polygon = geometry.Polygon
 pub type Ring = geometry.Ring
 pub type Line = geometry.Line
@@ -19,3 +21,6 @@ pub type Dimensions = points.Dimensions
 pub type Error = errors.Error
 pub type Problem = errors.Problem
 pub type Place = errors.Place
+
+// Returns the shape's text. Heights and measures are always labeled, so no reader has to guess.
+pub fn write(shape: Shape) -> Text { writer.write(shape) }

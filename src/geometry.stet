@@ -20,6 +20,29 @@ pub type Geometry =
   | multi_polygon(List<Polygon>)
   | collection(List<Geometry>)
 
+// Which case a Geometry is, and the keyword that it's written with.
+pub table Kind      | keyword: Str {
+  point             | "POINT"
+  line_string       | "LINESTRING"
+  polygon           | "POLYGON"
+  multi_point       | "MULTIPOINT"
+  multi_line_string | "MULTILINESTRING"
+  multi_polygon     | "MULTIPOLYGON"
+  collection        | "GEOMETRYCOLLECTION"
+}
+
+pub fn Geometry.kind(self) -> Kind {
+  match self {
+    :point(_) => :point
+    :line_string(_) => :line_string
+    :polygon(_) => :polygon
+    :multi_point(_) => :multi_point
+    :multi_line_string(_) => :multi_line_string
+    :multi_polygon(_) => :multi_polygon
+    :collection(_) => :collection
+  }
+}
+
 // How many collections can be inside one another. Each takes room on the stack, which would
 // otherwise overflow on a long enough text.
 pub const max_nesting = 100
