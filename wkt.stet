@@ -5,6 +5,7 @@ pub module
 import ./src/errors
 import ./src/geometry
 import ./src/points
+import ./src/reader
 import ./src/shapes
 import ./src/writer
 
@@ -20,7 +21,14 @@ pub type Dimensions = points.Dimensions
 
 pub type Error = errors.Error
 pub type Problem = errors.Problem
+pub type Expected = errors.Expected
 pub type Place = errors.Place
+
+// Reads one shape, which has to take up the whole text.
+pub fn parse(text: Str) -> Shape fails Error {
+  draft = reader.read_draft(text)
+  Shape.new(draft.dimensions, take draft.geometry)
+}
 
 // Returns the shape's text. Heights and measures are always labeled, so no reader has to guess.
 pub fn write(shape: Shape) -> Text { writer.write(shape) }

@@ -1,16 +1,38 @@
 // Why a shape was refused, and where.
 
-import ./geometry { max_nesting, min_line_points, min_ring_points }
-import ./points { Dimensions, Point }
+import scan
 
-pub data Error { problem: Problem, place: Place = Place {} }
+import ./geometry { max_nesting, min_line_points, min_ring_points }
+import ./points { Dimensions, Point, max_digits }
+
+pub data Error {
+  problem: Problem,
+  place: Place = Place {},
+
+  // The line and column where reading stopped. It's none if the text could be read to its end, and
+  // the fault is in the shape that it describes.
+  position: scan.Position? = none,
+}
 
 pub type Problem =
+  | unexpected(Expected, Text?)  // What was found instead, or none at the end of the text.
+  | out_of_range(Text)
+  | wrong_count(Size, Dimensions?)  // How many numbers a point has, and the label that it's under.
+  | extra_point
   | mixed_dimensions(Dimensions, Dimensions)  // The shape's, and then the odd one.
   | short_line(Size)                          // How many points it has.
   | short_ring(Size)
   | unclosed_ring(Point, Point)  // Its first point and its last.
   | too_many_collections
+
+pub table Expected | description: Str {
+  keyword          | "a keyword such as POINT, LINESTRING or POLYGON"
+  opening          | "'(' or EMPTY"
+  number           | "a number"
+  separator        | "',' or ')'"
+  closing          | "')'"
+  end              | "the end of the text"
+}
 
 // A part, a ring or a point of a shape. Each is counted from 1, and ring 1 is the outline.
 pub data Place {
@@ -39,7 +61,9 @@ internal fn Error.inside(take self, level: Level, index: Size) -> Error {
 
 Error is Shown {
   fn text(self) -> Text {
-    if @place == Place {} { "{@problem}" } else { "{@place}: {@problem}" }
+    var text = if @place == Place {} { "{@problem}" } else { "{@place}: {@problem}" }
+    if @position is some(at) { text.add(" (line {at.line}, column {at.column})") }
+    text
   }
 }
 
@@ -56,6 +80,15 @@ Place is Shown {
 Problem is Shown {
   fn text(self) -> Text {
     match self {
+      :unexpected(expected, some(found)) => "expected {expected.description}, but found '{found}'"
+      :unexpected(expected, none) => "expected {expected.description}, but the text ended"
+      :out_of_range(number) =>
+        "{number} has over {max_digits.with_commas()} digits when written out"
+      :wrong_count(count, some(label)) =>
+        "a point labeled {label.label} has {label.count} numbers, but this has {count}"
+      :wrong_count(count, none) =>
+        "a point has 2 to 4 numbers with spaces between them, but this has {count}"
+      :extra_point => "a second point isn't allowed inside a single point's parentheses"
       :mixed_dimensions(shape, odd) => "this is XY{odd.label}, but the shape is XY{shape.label}"
       :short_line(count) => "a line needs at least {min_line_points} points, but this has {count}"
       :short_ring(count) => "a ring needs at least {min_ring_points} points, but this has {count}"

@@ -23,6 +23,7 @@ test "an unclosed ring is refused at its last point" {
   expect Shape.new(:xy, geometry) fails Error {
     problem: :unclosed_ring(xy(0, 0), xy(4, 3)),
     place: Place { parts: [2, 1], ring: 2, point: 3 },
+    position: none,
   }
 
   expect verdict(:xy, geometry)

@@ -1,0 +1,119 @@
+import ./src/samples { triangle, whole, xy, xym, xyz }
+
+// Returns the shape as it's written back, or else the error's message.
+fn outcome(text: Str) -> Text {
+  write(parse(text)) catch error { "{error}" }
+}
+
+// ## Kinds of shape
+
+test "points, lines and polygons are read into typed shapes" {
+  expect parse("POINT(1 -2)").geometry == :point(xy(1, -2))
+  expect parse("LINESTRING(0 0, 1 2)").geometry == :line_string([xy(0, 0), xy(1, 2)])
+  expect parse("POLYGON((0 0, 4 0, 4 3, 0 0))").geometry == :polygon([triangle()])
+  expect parse("POLYGON((0 0, 4 0, 4 3, 0 0), (2 1, 3 1, 3 2, 2 1))").geometry
+    == :polygon([triangle(), [xy(2, 1), xy(3, 1), xy(3, 2), xy(2, 1)]])
+}
+
+test "their multiple forms are too" {
+  expect parse("MULTILINESTRING((0 0, 1 2), EMPTY)").geometry
+    == :multi_line_string([[xy(0, 0), xy(1, 2)], []])
+  expect parse("MULTIPOLYGON(EMPTY, ((0 0, 4 0, 4 3, 0 0)))").geometry
+    == :multi_polygon([[], [triangle()]])
+}
+
+test "a MULTIPOINT's parts don't need parentheses" {
+  text = each(
+    "MULTIPOINT((1 2), EMPTY, (3 4))",
+    "MULTIPOINT(1 2, EMPTY, 3 4)",
+    "MULTIPOINT(1 2, (), (3 4))",
+  )
+  expect parse(text).geometry == :multi_point([xy(1, 2), none, xy(3, 4)])
+}
+
+test "every kind can be empty, with any label" {
+  keyword = each("POINT", "LINESTRING", "POLYGON", "MULTIPOINT", "MULTILINESTRING", "MULTIPOLYGON")
+  label = each("", " Z", " M", " ZM")
+  expect outcome("{keyword}{label} {each("EMPTY", "empty", "( )")}") == "{keyword}{label} EMPTY"
+}
+
+test "case and spacing don't matter" {
+  expect outcome("\r\n lineString\tzM(1 2  3 4,5\n6 7 8 ) \n") == "LINESTRING ZM (1 2 3 4, 5 6 7 8)"
+}
+
+// ## Dimensions
+
+test "dimensions are inferred when there's no label" {
+  expect parse("POINT EMPTY").dimensions == :xy
+  expect parse("POINT(1 2 3)") == Shape.new(:xyz, :point(xyz(1, 2, 3)))
+  expect parse("MULTIPOINT(EMPTY, 1 2 3 4)")
+    == Shape.new(:xyzm, :multi_point([none, Point { ..xyz(1, 2, 3), m: whole(4) }]))
+}
+
+test "a labeled measure isn't a height" {
+  text = each("POINT M (1 2 3)", "POINTM(1 2 3)", "point m(1 2 3)")
+  expect parse(text) == Shape.new(:xym, :point(xym(1, 2, 3)))
+}
+
+test "a point with other dimensions is named" {
+  expect outcome("MULTIPOLYGON(EMPTY, ((0 0, 4 0, 4 3 1, 0 0)))")
+    == "part 2, ring 1, point 3: this is XYZ, but the shape is XY"
+  expect outcome("LINESTRING M (0 0 1, 1 1)")
+    == "point 2: a point labeled M has 3 numbers, but this has 2 (line 1, column 22)"
+  expect parse("POINT Z (1 2 3 4)") fails Error { problem: :wrong_count(4, some(:xyz)), .. }
+  expect parse("LINESTRING(0 0 1 1 2 2)") fails Error { problem: :wrong_count(6, none), .. }
+}
+
+// ## Coordinates
+
+test "no coordinate is rounded" {
+  text = "POINT ZM (0.1 9007199254740993 -0.1000000000000000000000000000000000000001 1e400)"
+  expect outcome(text) == text
+}
+
+test "a coordinate is its value, however it's spelled" {
+  expect outcome("LINESTRING(+1.50 -0, .5 5., 1E3 25e-3)")
+    == "LINESTRING (1.5 0, 0.5 5, 1000 0.025)"
+}
+
+test "what isn't a decimal is refused" {
+  word = each("NaN", "inf", "1-2", "1.2.3", "1e", "0x10", "1_000", "-", ".")
+  expect outcome("POINT(1 {word})")
+    == "point 1: expected a number, but found '{word}' (line 1, column 9)"
+}
+
+test "an exponent that can't be kept is refused" {
+  expect outcome("POINT(1e99999999999999999999 0)")
+    == "point 1: 1e99999999999999999999 has over 10,000,000,000,000,000 digits when written out"
+      + " (line 1, column 7)"
+}
+
+// ## Malformed text
+
+test "an error says what was expected, and where" {
+  expect outcome("POLYGON(\n  (0 0, 4 0, 4 3, 0 0),\n  (1 1, 2 1,)\n)")
+    == "ring 2, point 3: expected a number, but found ')' (line 3, column 13)"
+  expect outcome("LINESTRING(0 0, 1 1")
+    == "point 2: expected ',' or ')', but the text ended (line 1, column 20)"
+  expect outcome("POINT(1 2") == "point 1: expected ')', but the text ended (line 1, column 10)"
+  expect outcome("POINT(1 2))") == "expected the end of the text, but found ')' (line 1, column 11)"
+  expect outcome("POINTM Z (1 2 3)") == "expected '(' or EMPTY, but found 'Z' (line 1, column 8)"
+  expect outcome("POINT(1, 2)")
+    == "point 1: a point has 2 to 4 numbers with spaces between them, but this has 1 (line 1, column 7)"
+  expect outcome("MULTIPOINT((1 2, 3 4))")
+    == "part 1, point 2: a second point isn't allowed inside a single point's parentheses (line 1, column 16)"
+}
+
+test "a shape starts with a known keyword" {
+  word = each("CIRCLE", "POINTS", "POINTMZ", "SRID", "EMPTY")
+  expect outcome("{word} (1 2)")
+    == "expected a keyword such as POINT, LINESTRING or POLYGON, but found '{word}' (line 1, column 1)"
+  expect parse(" ") fails Error { problem: :unexpected(:keyword, none), .. }
+}
+
+test "an error doesn't repeat a long word or an odd character" {
+  expect outcome("POINT(1 −2)")
+    == "point 1: expected a number, but found 'U+2212' (line 1, column 9)"
+  expect outcome("POINT(1 {"x".repeat(500)})")
+    == "point 1: expected a number, but found '{"x".repeat(40)}...' (line 1, column 9)"
+}
