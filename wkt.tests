@@ -32,7 +32,7 @@ test "a MULTIPOINT's parts don't need parentheses" {
 }
 
 test "every kind can be empty, with any label" {
-  keyword = each("POINT", "LINESTRING", "POLYGON", "MULTIPOINT", "MULTILINESTRING", "MULTIPOLYGON")
+  keyword = each(Kind.all).keyword
   label = each("", " Z", " M", " ZM")
   expect outcome("{keyword}{label} {each("EMPTY", "empty", "( )")}") == "{keyword}{label} EMPTY"
 }
@@ -62,6 +62,53 @@ test "a point with other dimensions is named" {
     == "point 2: a point labeled M has 3 numbers, but this has 2 (line 1, column 22)"
   expect parse("POINT Z (1 2 3 4)") fails Error { problem: :wrong_count(4, some(:xyz)), .. }
   expect parse("LINESTRING(0 0 1 1 2 2)") fails Error { problem: :wrong_count(6, none), .. }
+}
+
+// ## Collections
+
+test "a collection holds any kinds, including other collections" {
+  expect parse(
+    "GEOMETRYCOLLECTION(POINT(1 2), GEOMETRYCOLLECTION(POLYGON EMPTY, MULTIPOINT(3 4)))"
+  ).geometry
+    == :collection([:point(xy(1, 2)), :collection([:polygon([]), :multi_point([xy(3, 4)])])])
+}
+
+test "a collection's label applies to everything inside it" {
+  expect parse("GEOMETRYCOLLECTION M (GEOMETRYCOLLECTION(POINT(1 2 3)))")
+    == Shape.new(:xym, :collection([:collection([:point(xym(1, 2, 3))])]))
+}
+
+test "a collection takes its dimensions from its members" {
+  expect outcome("GEOMETRYCOLLECTION(POINT EMPTY, POINT M (1 2 3))")
+    == "GEOMETRYCOLLECTION M (POINT M EMPTY, POINT M (1 2 3))"
+  expect parse("GEOMETRYCOLLECTION(POINT(1 2 3), POINT Z (4 5 6))").dimensions == :xyz
+  expect parse("GEOMETRYCOLLECTION(POINT ZM EMPTY)").dimensions == :xyzm
+}
+
+test "a member's label doesn't turn its neighbor's height into a measure, or the reverse" {
+  expect outcome("GEOMETRYCOLLECTION(POINT M (1 2 3), POINT(4 5 6))")
+    == "part 2, point 1: this is XYZ, but the shape is XYM"
+  expect outcome("GEOMETRYCOLLECTION(POINT(4 5 6), POINT M (1 2 3))")
+    == "part 1, point 1: this is XYZ, but the shape is XYM"
+}
+
+test "labels that disagree are refused, even on an empty member" {
+  expect outcome("GEOMETRYCOLLECTION Z (POINT M {each("(1 2 3)", "EMPTY")})")
+    == "part 1: this is XYM, but the shape is XYZ (line 1, column 23)"
+}
+
+test "an error names the part at each level" {
+  expect outcome("GEOMETRYCOLLECTION(POINT EMPTY, MULTIPOLYGON(((0 0, 4 x))))")
+    == "part 2.1, ring 1, point 2: expected a number, but found 'x' (line 1, column 55)"
+}
+
+fn nested(depth: Size) -> Text {
+  "GEOMETRYCOLLECTION (".repeat(depth) + "POINT (1 2)" + ")".repeat(depth)
+}
+
+test "collections nest 100 deep, and a deeper text doesn't overflow the stack" {
+  expect outcome(nested(100)) == nested(100)
+  expect parse(nested(each(101, 100_000))) fails Error { problem: :too_many_collections, .. }
 }
 
 // ## Coordinates

@@ -1,31 +1,62 @@
 // Reads text into a geometry, by recursive descent. The rules of a shape are left to `Shape.new`.
 
 import ./errors { Error, Level }
-import ./geometry { Geometry, Kind, Polygon }
+import ./geometry { Geometry, Kind, Polygon, max_nesting }
 import ./points { Coordinate, Dimensions, Point, from_numbers }
 import ./tokens { Tokens }
 
 // What a text says, before it's been checked.
 pub data Draft { dimensions: Dimensions, geometry: Geometry }
 
-type Reader { tokens: Tokens, first_point: Dimensions? = none }
+type Reader {
+  tokens: Tokens,
+  declared: Dimensions? = none,  // What the labels so far agree on.
+  first_point: Dimensions? = none,
+}
 
-// What the keyword said about the lists that follow it.
+// What's known about the lists that follow a keyword. The label is the keyword's own, or else that
+// of a collection around it. A label never spreads sideways, since it would then turn the heights
+// of the members after it into measures.
 data Scope { kind: Kind, label: Dimensions? }
 
 pub fn read_draft(text: Str) -> Draft fails Error {
   var reader = Reader { tokens: Tokens.new(text) }
-  scope = reader.header()
-  geometry = reader.body(scope)
+  geometry = reader.geometry(none, 0)
   if reader.tokens.peek() is not none { fail reader.tokens.unexpected(:end) }
-  Draft { dimensions: scope.label else reader.first_point else :xy, geometry }
+  Draft { dimensions: reader.declared else reader.first_point else :xy, geometry }
+}
+
+// `nesting` is the number of collections around this geometry.
+fn Reader.geometry(edit self, outer_label: Dimensions?, nesting: Size) -> Geometry fails Error {
+  start = @tokens
+  (kind, label) = @header()
+  scope = Scope { kind, label: label else outer_label }
+  match kind {
+    :point => :point(@lone_point(scope))
+    :line_string => :line_string(@points(scope))
+    :polygon => :polygon(@polygon(scope))
+    :multi_point => :multi_point(@list(:part, (edit reader) => reader.multi_point_part(scope)))
+    :multi_line_string => :multi_line_string(@list(:part, (edit reader) => reader.points(scope)))
+    :multi_polygon => :multi_polygon(@list(:part, (edit reader) => reader.polygon(scope)))
+    :collection => {
+      if nesting >= max_nesting { fail start.error(:too_many_collections) }
+      :collection(@list(:part, (edit reader) => reader.geometry(scope.label, nesting + 1)))
+    }
+  }
 }
 
 // Reads a keyword and any label, which may be joined to it, as in POINTM.
-fn Reader.header(edit self) -> Scope fails Error {
+fn Reader.header(edit self) -> (Kind, Dimensions?) fails Error {
+  start = @tokens
   (kind, joined) = split_keyword(@tokens.peek_word()) else fail @tokens.unexpected(:keyword)
   @tokens.skip_word()
-  Scope { kind, label: joined else @label() }
+  label = joined else @label() else return (kind, none)
+  if @declared is some(earlier) and earlier != label {
+    fail start.error(:mixed_dimensions(earlier, label))
+  }
+
+  @declared = label
+  (kind, label)
 }
 
 fn split_keyword(word: Str) -> (Kind, Dimensions?)? {
@@ -48,18 +79,6 @@ fn Reader.label(edit self) -> Dimensions? {
 fn label_named(word: Str) -> Dimensions? {
   if word.is_empty() { return none }
   Dimensions.all.first_where(dimensions => word.equals_no_case_ascii(dimensions.label))
-}
-
-fn Reader.body(edit self, scope: Scope) -> Geometry fails Error {
-  match scope.kind {
-    :point => :point(@lone_point(scope))
-    :line_string => :line_string(@points(scope))
-    :polygon => :polygon(@polygon(scope))
-    :multi_point => :multi_point(@list(:part, (edit reader) => reader.multi_point_part(scope)))
-    :multi_line_string => :multi_line_string(@list(:part, (edit reader) => reader.points(scope)))
-    :multi_polygon => :multi_polygon(@list(:part, (edit reader) => reader.polygon(scope)))
-    :collection => fail @tokens.unexpected(:keyword)
-  }
 }
 
 fn Reader.polygon(edit self, scope: Scope) -> Polygon fails Error {
