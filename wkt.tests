@@ -135,6 +135,67 @@ test "an exponent that can't be kept is refused" {
       + " (line 1, column 7)"
 }
 
+// ## Wrong nesting
+
+test "missing parentheses are explained" {
+  expect outcome("POLYGON(0 0, 4 0, 4 3, 0 0)")
+    == "ring 1: a POLYGON needs 2 pairs of parentheses here, but has 1."
+      + " Write it like POLYGON ((0 0, 4 0, 4 3, 0 0)) (line 1, column 9)"
+  expect outcome("MULTIPOLYGON(((0 0, 4 0, 4 3, 0 0)), (5 5, 6 5, 6 6, 5 5))")
+    .starts_with("part 2, ring 1: a MULTIPOLYGON needs 3 pairs of parentheses here, but has 2.")
+}
+
+test "extra parentheses are explained" {
+  expect outcome("LINESTRING(0 0, (4 3))")
+    == "point 2: a LINESTRING needs 1 pair of parentheses here, but has 2."
+      + " Write it like LINESTRING (0 0, 4 3) (line 1, column 17)"
+  expect outcome("GEOMETRYCOLLECTION(POINT EMPTY, POLYGON(( ((0 0, 4 0, 4 3, 0 0)) )))")
+    .starts_with("part 2, ring 1, point 1: a POLYGON needs 2 pairs of parentheses here, but has 4.")
+}
+
+test "every wrong depth is counted" {
+  (keyword, points, right_depths) = each(
+    ("POINT", "1 2", [1, 1]),
+    ("LINESTRING", "0 0, 1 1", [1, 1]),
+    ("POLYGON", "0 0, 4 0, 4 3, 0 0", [2, 2]),
+    ("MULTIPOINT", "1 2", [1, 2]),
+    ("MULTILINESTRING", "0 0, 1 1", [2, 2]),
+    ("MULTIPOLYGON", "0 0, 4 0, 4 3, 0 0", [3, 3]),
+  )
+  depth = each(0..6)
+  text = "{keyword} {"(".repeat(depth)}{points}{")".repeat(depth)}"
+  _ = parse(text) catch error {
+    expect not right_depths.has(depth)
+    expect error.problem is :wrong_depth(kind, found) and kind.keyword == keyword and found == depth
+    return
+  }
+
+  expect right_depths.has(depth)
+}
+
+test "only a collection has keywords inside it" {
+  expect outcome("MULTIPOINT(1 2, POINT(3 4))")
+    == "part 2, point 1: a MULTIPOINT can't have a keyword inside it."
+      + " Write it like MULTIPOINT ((0 0), (4 3)) (line 1, column 17)"
+  expect parse("MULTIPOLYGON(POLYGON EMPTY)") fails Error {
+    problem: :misplaced_keyword(:multi_polygon),
+    ..,
+  }
+
+  expect parse("GEOMETRYCOLLECTION((1 2))") fails Error { problem: :unexpected(:keyword, _), .. }
+  expect parse("GEOMETRYCOLLECTION POINT(1 2)") fails Error {
+    problem: :unexpected(:opening, _),
+    ..,
+  }
+}
+
+test "the examples in the messages are right" {
+  kind = each(Kind.all)
+  text = "{kind.keyword} {kind.example}"
+  expect outcome(text) == text
+  expect kind.example.bytes.skip(0, "(") == kind.depth
+}
+
 // ## Malformed text
 
 test "an error says what was expected, and where" {

@@ -2,7 +2,7 @@
 
 import scan
 
-import ./geometry { max_nesting, min_line_points, min_ring_points }
+import ./geometry { Kind, max_nesting, min_line_points, min_ring_points }
 import ./points { Dimensions, Point, max_digits }
 
 pub data Error {
@@ -18,6 +18,8 @@ pub type Problem =
   | unexpected(Expected, Text?)  // What was found instead, or none at the end of the text.
   | out_of_range(Text)
   | wrong_count(Size, Dimensions?)  // How many numbers a point has, and the label that it's under.
+  | wrong_depth(Kind, Size)         // How many parentheses are open, since that kind's keyword.
+  | misplaced_keyword(Kind)         // The kind that has a keyword inside it.
   | extra_point
   | mixed_dimensions(Dimensions, Dimensions)  // The shape's, and then the odd one.
   | short_line(Size)                          // How many points it has.
@@ -88,6 +90,11 @@ Problem is Shown {
         "a point labeled {label.label} has {label.count} numbers, but this has {count}"
       :wrong_count(count, none) =>
         "a point has 2 to 4 numbers with spaces between them, but this has {count}"
+      :wrong_depth(kind, depth) => {
+        needed = kind.depth.with_noun("pair", "pairs")
+        "a {kind.keyword} needs {needed} of parentheses here, but has {depth}. {advice(kind)}"
+      }
+      :misplaced_keyword(kind) => "a {kind.keyword} can't have a keyword inside it. {advice(kind)}"
       :extra_point => "a second point isn't allowed inside a single point's parentheses"
       :mixed_dimensions(shape, odd) => "this is XY{odd.label}, but the shape is XY{shape.label}"
       :short_line(count) => "a line needs at least {min_line_points} points, but this has {count}"
@@ -97,3 +104,5 @@ Problem is Shown {
     }
   }
 }
+
+fn advice(kind: Kind) -> Text { "Write it like {kind.keyword} {kind.example}" }

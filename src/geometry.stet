@@ -20,15 +20,16 @@ pub type Geometry =
   | multi_polygon(List<Polygon>)
   | collection(List<Geometry>)
 
-// Which case a Geometry is, and the keyword that it's written with.
-pub table Kind      | keyword: Str {
-  point             | "POINT"
-  line_string       | "LINESTRING"
-  polygon           | "POLYGON"
-  multi_point       | "MULTIPOINT"
-  multi_line_string | "MULTILINESTRING"
-  multi_polygon     | "MULTIPOLYGON"
-  collection        | "GEOMETRYCOLLECTION"
+// Which case a Geometry is, and how it's written. `depth` is how many pairs of parentheses go
+// around its points, or a collection's members.
+pub table Kind      | keyword: Str         | depth: Int | example: Str {
+  point             | "POINT"              | 1          | "(1 2)"
+  line_string       | "LINESTRING"         | 1          | "(0 0, 4 3)"
+  polygon           | "POLYGON"            | 2          | "((0 0, 4 0, 4 3, 0 0))"
+  multi_point       | "MULTIPOINT"         | 2          | "((0 0), (4 3))"
+  multi_line_string | "MULTILINESTRING"    | 2          | "((0 0, 4 0), (0 3, 4 3))"
+  multi_polygon     | "MULTIPOLYGON"       | 3          | "(((0 0, 4 0, 4 3, 0 0)))"
+  collection        | "GEOMETRYCOLLECTION" | 1          | "(POINT (1 2), LINESTRING (0 0, 4 3))"
 }
 
 pub fn Geometry.kind(self) -> Kind {

@@ -17,7 +17,13 @@ type Reader {
 // What's known about the lists that follow a keyword. The label is the keyword's own, or else that
 // of a collection around it. A label never spreads sideways, since it would then turn the heights
 // of the members after it into measures.
-data Scope { kind: Kind, label: Dimensions? }
+data Scope {
+  kind: Kind,
+  label: Dimensions?,
+  depth: Size = 0,  // How many parentheses have been opened since the keyword.
+}
+
+fn Scope.inner(self) -> Scope { Scope { ..self, depth: @depth + 1 } }
 
 pub fn read_draft(text: Str) -> Draft fails Error {
   var reader = Reader { tokens: Tokens.new(text) }
@@ -35,12 +41,17 @@ fn Reader.geometry(edit self, outer_label: Dimensions?, nesting: Size) -> Geomet
     :point => :point(@lone_point(scope))
     :line_string => :line_string(@points(scope))
     :polygon => :polygon(@polygon(scope))
-    :multi_point => :multi_point(@list(:part, (edit reader) => reader.multi_point_part(scope)))
-    :multi_line_string => :multi_line_string(@list(:part, (edit reader) => reader.points(scope)))
-    :multi_polygon => :multi_polygon(@list(:part, (edit reader) => reader.polygon(scope)))
+    :multi_point =>
+      :multi_point(@list(scope, :part, (edit reader, inner) => reader.multi_point_part(inner)))
+    :multi_line_string =>
+      :multi_line_string(@list(scope, :part, (edit reader, inner) => reader.points(inner)))
+    :multi_polygon =>
+      :multi_polygon(@list(scope, :part, (edit reader, inner) => reader.polygon(inner)))
     :collection => {
       if nesting >= max_nesting { fail start.error(:too_many_collections) }
-      :collection(@list(:part, (edit reader) => reader.geometry(scope.label, nesting + 1)))
+      :collection(
+        @list(scope, :part, (edit reader, inner) => reader.geometry(inner.label, nesting + 1))
+      )
     }
   }
 }
@@ -82,11 +93,11 @@ fn label_named(word: Str) -> Dimensions? {
 }
 
 fn Reader.polygon(edit self, scope: Scope) -> Polygon fails Error {
-  @list(:ring, (edit reader) => reader.points(scope))
+  @list(scope, :ring, (edit reader, inner) => reader.points(inner))
 }
 
 fn Reader.points(edit self, scope: Scope) -> List<Point> fails Error {
-  @list(:point, (edit reader) => reader.point(scope))
+  @list(scope, :point, (edit reader, inner) => reader.point(inner))
 }
 
 // The standard puts each part in parentheses, but many programs leave them out.
@@ -99,14 +110,17 @@ fn Reader.multi_point_part(edit self, scope: Scope) -> Point? fails Error {
 }
 
 fn Reader.lone_point(edit self, scope: Scope) -> Point? fails Error {
-  if not @open_list() { return none }
-  point = @point(scope) catch error { fail error.inside(:point, 0) }
+  if not @open_list(scope) { return none }
+  point = @point(scope.inner()) catch error { fail error.inside(:point, 0) }
   if @tokens.peek() == ',' { fail @tokens.error(:extra_point).inside(:point, 1) }
   if not @tokens.eat(")") { fail @tokens.unexpected(:closing).inside(:point, 0) }
   point
 }
 
 fn Reader.point(edit self, scope: Scope) -> Point fails Error {
+  if @tokens.peek() == '(' { fail too_deep(@tokens, scope) }
+  if not @tokens.is_at_number() { reject_keyword(@tokens, scope) }
+
   start = @tokens
   var numbers: List<Coordinate> = [@tokens.coordinate()]
   while @tokens.peek() is some(next) and next is not ',' | ')' | '(' {
@@ -122,22 +136,39 @@ fn Reader.point(edit self, scope: Scope) -> Point fails Error {
 // Reads EMPTY, or items in parentheses. An error in an item gets that item's number.
 inline fn Reader.list<T: Owned>(
   edit self,
+  scope: Scope,
   level: Level,
-  read_item: fn(edit Reader) -> T fails Error,
+  read_item: fn(edit Reader, Scope) -> T fails Error,
 ) -> List<T> fails Error {
   var items = List<T>()
-  if not @open_list() { return items }
+  if not @open_list(scope) { return items }
   loop {
     index = items.size
-    items.push(read_item(edit self) catch error { fail error.inside(level, index) })
+    items.push(read_item(edit self, scope.inner()) catch error { fail error.inside(level, index) })
     if @tokens.eat(")") { return items }
     if not @tokens.eat(",") { fail @tokens.unexpected(:separator).inside(level, index) }
   }
 }
 
 // Reads the start of a list, and returns whether items follow. Some databases write () for EMPTY.
-fn Reader.open_list(edit self) -> Bool fails Error {
+fn Reader.open_list(edit self, scope: Scope) -> Bool fails Error {
   if @tokens.eat("(") { return not @tokens.eat(")") }
   if @tokens.eat_keyword("EMPTY") { return false }
+  if @tokens.is_at_number() { fail @tokens.error(:wrong_depth(scope.kind, scope.depth)) }
+  reject_keyword(@tokens, scope)
   fail @tokens.unexpected(:opening)
+}
+
+// Counts the parentheses that open where a point should be.
+fn too_deep(tokens: Tokens, scope: Scope) -> Error {
+  var ahead = tokens, depth = scope.depth
+  while ahead.eat("(") { depth += 1 }
+  tokens.error(:wrong_depth(scope.kind, depth))
+}
+
+// Explains a shape that's written like a collection, as in MULTIPOINT (POINT (1 2)).
+fn reject_keyword(tokens: Tokens, scope: Scope) fails Error {
+  if scope.depth > 0 and split_keyword(tokens.peek_word()) is not none {
+    fail tokens.error(:misplaced_keyword(scope.kind))
+  }
 }

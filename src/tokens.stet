@@ -32,6 +32,9 @@ pub fn Tokens.peek_word(self) -> Str {
   ahead.eat_word(word_bytes)
 }
 
+// Whether the next token starts as a number would.
+pub fn Tokens.is_at_number(self) -> Bool { @peek() is some('0'..='9' | '+' | '-' | '.') }
+
 pub fn Tokens.skip_word(edit self) { _ = @input.eat_word(word_bytes) }
 
 pub fn Tokens.eat(edit self, punctuation: Str) -> Bool { @input.eat_token(punctuation) }
