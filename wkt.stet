@@ -6,6 +6,7 @@ import ./src/errors
 import ./src/geometry
 import ./src/points
 import ./src/reader
+import ./src/repairs
 import ./src/shapes
 import ./src/writer
 
@@ -24,10 +25,22 @@ pub type Problem = errors.Problem
 pub type Expected = errors.Expected
 pub type Place = errors.Place
 
-// Reads one shape, which has to take up the whole text.
+pub type Repair = repairs.Repair
+
+pub data Repaired { shape: Shape, repairs: List<Repair> }
+
+// Reads one shape, which has to take up the whole text. An unclosed ring is refused.
 pub fn parse(text: Str) -> Shape fails Error {
   draft = reader.read_draft(text)
   Shape.new(draft.dimensions, take draft.geometry)
+}
+
+// Like `parse`, but closes each unclosed ring by repeating its first point, and lists those repairs
+// in the order of the text. Every other fault is still refused.
+pub fn parse_repairing(text: Str) -> Repaired fails Error {
+  var draft = reader.read_draft(text)
+  made = repairs.close_rings(edit draft.geometry)
+  Repaired { shape: Shape.new(draft.dimensions, take draft.geometry), repairs: made }
 }
 
 // Returns the shape's text. Heights and measures are always labeled, so no reader has to guess.

@@ -135,6 +135,55 @@ test "an exponent that can't be kept is refused" {
       + " (line 1, column 7)"
 }
 
+// ## Repairs
+
+test "an unclosed ring is refused, unless the caller allows repair" {
+  text = "POLYGON((0 0, 4 0, 4 3))"
+  expect outcome(text) == "ring 1, point 3: the ring starts at (0 0), but ends at (4 3)"
+  expect parse_repairing(text) == Repaired {
+    shape: Shape.new(:xy, :polygon([triangle()])),
+    repairs: [Repair { place: Place { ring: 1, point: 4 }, added: xy(0, 0) }],
+  }
+}
+
+test "each repair is reported, and lines are left open" {
+  repaired = parse_repairing(
+    "GEOMETRYCOLLECTION(LINESTRING(0 0, 4 0, 4 3), POLYGON((0 0, 9 0, 9 9, 0 9)),"
+      + " MULTIPOLYGON(EMPTY, ((0 0, 4 0, 4 3, 0 0), (2 1, 3 1, 3 2))))"
+  )
+  expect repaired.repairs.map(repair => "{repair}") == [
+    "part 2, ring 1, point 5: added (0 0) to close the ring",
+    "part 3.2, ring 2, point 4: added (2 1) to close the ring",
+  ]
+  expect write(repaired.shape)
+    == "GEOMETRYCOLLECTION (LINESTRING (0 0, 4 0, 4 3), POLYGON ((0 0, 9 0, 9 9, 0 9, 0 0)),"
+      + " MULTIPOLYGON (EMPTY, ((0 0, 4 0, 4 3, 0 0), (2 1, 3 1, 3 2, 2 1))))"
+}
+
+test "a ring is closed by value, exactly" {
+  expect parse_repairing("POLYGON((0 1.5, 4 0, 4 3, -0.0 15e-1))").repairs.is_empty()
+  expect parse_repairing("POLYGON((0 1.5, 4 0, 4 3, 0 1.50000000000000000000001))").repairs.size
+    == 1
+}
+
+test "a different height needs a repair, and a different measure doesn't" {
+  ring = "((0 0 1, 4 0 2, 4 3 3, 0 0 4))"
+  expect write(parse_repairing("POLYGON Z {ring}").shape)
+    == "POLYGON Z ((0 0 1, 4 0 2, 4 3 3, 0 0 4, 0 0 1))"
+  expect parse_repairing("POLYGON M {ring}")
+    == Repaired { shape: parse("POLYGON M {ring}"), repairs: [] }
+}
+
+test "repair doesn't hide other faults, or change how they're counted" {
+  expect parse_repairing("POLYGON((0 0, 1 1))") fails Error { problem: :short_ring(2), .. }
+  expect parse_repairing("POLYGON((0 0, 1 1, 0 0))") fails Error { problem: :short_ring(3), .. }
+  expect parse_repairing("POLYGON(EMPTY)") fails Error { problem: :short_ring(0), .. }
+  expect parse_repairing("POLYGON((0 0, 4 0, 4 3 1))") fails Error {
+    problem: :mixed_dimensions(:xy, :xyz),
+    ..,
+  }
+}
+
 // ## Wrong nesting
 
 test "missing parentheses are explained" {

@@ -53,9 +53,11 @@ pub const min_line_points = 2
 // A triangle's corners, and the first of them again.
 pub const min_ring_points = 4
 
-// Whether a ring ends where it starts. The measure may differ, since it often grows along the way.
-pub fn is_closed(ring: [Point]) -> Bool {
-  [first, ..] = ring else return false
+// Whether a ring doesn't end where it starts, and has enough points that closing it would help. The
+// measure may differ at the two ends, since it often grows along the way.
+pub fn needs_closing(ring: [Point]) -> Bool {
+  if ring.size + 1 < min_ring_points { return false }
+  first = ring[0]
   last = ring[ring.size - 1]
-  first.x == last.x and first.y == last.y and first.z == last.z
+  first.x != last.x or first.y != last.y or first.z != last.z
 }

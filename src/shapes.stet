@@ -1,7 +1,7 @@
 // A geometry that's known to keep the rules. Every Shape comes from `Shape.new`.
 
 import ./errors { Error, Level }
-import ./geometry { Geometry, is_closed, max_nesting, min_line_points, min_ring_points }
+import ./geometry { Geometry, max_nesting, min_line_points, min_ring_points, needs_closing }
 import ./points { Dimensions, Point }
 
 // The dimensions are kept beside the geometry because an empty shape has them too.
@@ -47,9 +47,7 @@ fn check_ring(ring: [Point], dimensions: Dimensions) fails Error {
   claim succeeds == is_ring(ring, dimensions)
 
   check_points(ring, dimensions)
-
-  // A ring is only called unclosed if closing it would help.
-  if ring.size + 1 >= min_ring_points and not is_closed(ring) {
+  if needs_closing(ring) {
     last = ring.size - 1
     fail Error { problem: :unclosed_ring(ring[0], ring[last]) }.inside(:point, last)
   }
