@@ -1,0 +1,184 @@
+// Tests of generated shapes, which use the package as a caller would.
+
+import decimal { Unbounded }
+import sim { Sim }
+import wkt { Coordinate, Dimensions, Error, Geometry, Place, Point, Shape }
+
+// ## Sketches
+// A Shape can't be generated, so these are, and every one of them makes a valid shape.
+
+// Up to 38 digits, which is more than a float or an Int holds.
+data Number { high: Int, low: u64, exponent: Exponent }
+
+type Exponent = near(i8) | far(i32)
+
+data Spot { x: Number, y: Number, z: Number, m: Number }
+data Path { first: Spot, second: Spot, rest: List<Spot> }
+data Loop { start: Spot, path: Path }
+
+type Sketch =
+  | point(Spot?)
+  | line_string(Path?)
+  | polygon(List<Loop>)
+  | multi_point(List<Spot?>)
+  | multi_line_string(List<Path?>)
+  | multi_polygon(List<List<Loop>>)
+  | collection(List<Sketch>)
+
+fn Number.coordinate(self) -> Coordinate {
+  exponent = match @exponent {
+    :near(power) => Int(power)
+    :far(power) => Int(power)
+  }
+
+  Coordinate(Unbounded.read("{@high}.{@low}e{exponent}") else panic("not a number"))
+}
+
+fn Spot.point(self, dimensions: Dimensions) -> Point {
+  var point = Point { x: @x.coordinate(), y: @y.coordinate() }
+  if dimensions is :xyz | :xyzm { point.z = @z.coordinate() }
+  if dimensions is :xym | :xyzm { point.m = @m.coordinate() }
+  point
+}
+
+fn line_of(sketch: Path?, dimensions: Dimensions) -> List<Point> {
+  path = sketch else return []
+  ([path.first, path.second] + path.rest).map(spot => spot.point(dimensions))
+}
+
+fn polygon_of(loops: [Loop], dimensions: Dimensions) -> List<List<Point>> {
+  loops.map(ring => {
+    start = ring.start.point(dimensions)
+    [start] + line_of(ring.path, dimensions) + [start]
+  })
+}
+
+fn geometry_of(sketch: Sketch, dimensions: Dimensions) -> Geometry {
+  match sketch {
+    :point(spot) => :point(spot?.point(dimensions))
+    :line_string(path) => :line_string(line_of(path, dimensions))
+    :polygon(loops) => :polygon(polygon_of(loops, dimensions))
+    :multi_point(spots) => :multi_point(spots.map(spot => spot?.point(dimensions)))
+    :multi_line_string(paths) => :multi_line_string(paths.map(path => line_of(path, dimensions)))
+    :multi_polygon(parts) => :multi_polygon(parts.map(loops => polygon_of(loops, dimensions)))
+    :collection(members) => :collection(members.map(member => geometry_of(member, dimensions)))
+  }
+}
+
+fn text_of(sketch: Sketch, dimensions: Dimensions) -> Text {
+  wkt.write(Shape.new(dimensions, geometry_of(sketch, dimensions)))
+}
+
+// ## Writing and reading back
+
+test "a shape that's written is read back the same" (sketch: Sketch, dimensions: Dimensions) {
+  shape = Shape.new(dimensions, geometry_of(sketch, dimensions))
+  text = wkt.write(shape)
+  expect wkt.parse(text) == shape
+  expect wkt.parse_repairing(text) == wkt.Repaired { shape, repairs: [] }
+}
+
+test "case, spacing and joined labels change nothing" (sketch: Sketch, dimensions: Dimensions) {
+  text = text_of(sketch, dimensions)
+  tight = text.replace(" (", "(").replace(", ", ",").replace(" Z", "Z").replace(" M", "M")
+  loose = text.lower_ascii().replace("(", "\t( ").replace(")", "\r\n) ").replace(",", " ,")
+  expect wkt.write(wkt.parse(tight)) == text and wkt.write(wkt.parse(loose)) == text
+}
+
+test "heights are inferred without their labels" (sketch: Sketch, first: Spot, has_measure: Bool) {
+  dimensions: Dimensions = if has_measure { :xyzm } else { :xyz }
+  text = text_of(:collection([sketch, :point(first)]), dimensions)
+  expect wkt.write(wkt.parse(text.replace(" {dimensions.label} ", " "))) == text
+}
+
+test "a text that's cut short is refused" (sketch: Sketch, dimensions: Dimensions) {
+  text = text_of(sketch, dimensions)
+  expect wkt.parse_repairing(text.first_bytes(Sim.below(text.size))) fails Error { .. }
+}
+
+// ## Places
+
+// Lists the place of each point in a collection of polygons, in the order that they're written.
+fn places(members: [List<List<Loop>>]) -> List<Place> {
+  var all = List<Place>()
+  for member, parts in members {
+    for part, loops in parts {
+      for ring, sketch in loops {
+        for point in 1..=sketch.path.rest.size + 4 {
+          all.push(Place { parts: [member + 1, part + 1], ring: ring + 1, point })
+        }
+      }
+    }
+  }
+
+  all
+}
+
+// Splits the text of those polygons at its commas, so that each piece with a digit has one point.
+fn pieces(members: [List<List<Loop>>]) -> List<Text> {
+  text = text_of(:collection(members.map(parts => Sketch.multi_polygon(parts))), :xy)
+  text.split(',').map(piece => Text(piece))
+}
+
+// Adds some text to the end of the point with this index, counting through the whole shape.
+fn extend_point(edit pieces: List<Text>, index: Size, extra: Str) {
+  with_points = List
+    .filled_by(pieces.size, at => at)
+    .filter(at => pieces[at].bytes.any(byte => byte.is_digit()))
+  edit piece = pieces[with_points[index]]
+  piece.insert(piece.bytes.find_or_end(')'), extra)
+}
+
+test "an error names the point that was damaged" (members: List<List<List<Loop>>>) {
+  all = places(members)
+  if all.is_empty() { return }
+
+  // The first point sets the dimensions, so it's left alone.
+  index = 1 + Sim.below(all.size - 1)
+  for extra in [" 7", " 7 8 9", " x", " ("] {
+    var damaged = pieces(members)
+    extend_point(edit damaged, index, extra)
+    _ = wkt.parse(damaged.join(",")) catch error {
+      expect error.place == all[index]
+      continue
+    }
+
+    expect false
+  }
+}
+
+test "each ring that's opened is refused or reported" (members: List<List<List<Loop>>>) {
+  var geometries = List<Geometry>(), parts_text = List<Text>(), expected = List<wkt.Repair>()
+  for member, parts in members {
+    polygons = parts.map(loops => polygon_of(loops, :xy))
+    var polygons_text = List<Text>()
+    for part, rings in polygons {
+      var rings_text = List<Text>()
+      for index, ring in rings {
+        is_opened = ring[ring.size - 2] != ring[0] and Sim.below(2) == 0
+        kept = ring[..ring.size - Int(is_opened)]
+        rings_text.push("({kept.map(point => "{point}").join(",")})")
+        place = Place { parts: [member + 1, part + 1], ring: index + 1, point: ring.size }
+        if is_opened { expected.push(wkt.Repair { place, added: ring[0] }) }
+      }
+
+      polygons_text.push("({rings_text.join(",")})")
+    }
+
+    geometries.push(:multi_polygon(polygons))
+    parts_text.push("MULTIPOLYGON({polygons_text.join(",")})")
+  }
+
+  text = "GEOMETRYCOLLECTION({parts_text.join(",")})"
+  shape = Shape.new(:xy, :collection(geometries))
+  expect wkt.parse_repairing(text) == wkt.Repaired { shape, repairs: expected }
+
+  first = expected.first() else return
+  _ = wkt.parse(text) catch error {
+    expect error.problem is :unclosed_ring(_, _)
+    expect error.place == Place { ..first.place, point: first.place.point.map(added => added - 1) }
+    return
+  }
+
+  expect false
+}
