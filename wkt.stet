@@ -2,6 +2,8 @@
 
 pub module
 
+must only panic explicitly
+
 import ./src/errors
 import ./src/geometry
 import ./src/points
@@ -31,6 +33,17 @@ pub data Repaired { shape: Shape, repairs: List<Repair> }
 
 // Reads one shape, which has to take up the whole text. An unclosed ring is refused.
 pub fn parse(text: Str) -> Shape fails Error {
+  claim terminates
+  claim never panics except ["deep recursion"]
+  claim if reader.read_draft(text) returns read {
+    succeeds == shapes.is_valid(read.geometry, read.dimensions, 0)
+      and if succeeds {
+        result.geometry == read.geometry and result.dimensions == read.dimensions
+      }
+  } else {
+    fails
+  }
+
   draft = reader.read_draft(text)
   Shape.new(draft.dimensions, take draft.geometry)
 }
@@ -38,6 +51,15 @@ pub fn parse(text: Str) -> Shape fails Error {
 // Like `parse`, but closes each unclosed ring by repeating its first point, and lists those repairs
 // in the order of the text. Every other fault is still refused.
 pub fn parse_repairing(text: Str) -> Repaired fails Error {
+  claim terminates
+  claim never panics except ["deep recursion"]
+  claim if succeeds {
+    reader.read_draft(text) returns read
+      and result.shape.dimensions == read.dimensions
+      and repairs.is_repaired(read.geometry, result.shape.geometry)
+      and result.repairs.size == repairs.open_ring_count(read.geometry)
+  }
+
   var draft = reader.read_draft(text)
   made = repairs.close_rings(edit draft.geometry)
   Repaired { shape: Shape.new(draft.dimensions, take draft.geometry), repairs: made }

@@ -23,7 +23,11 @@ data Scope {
   depth: Size = 0,  // How many parentheses have been opened since the keyword.
 }
 
-fn Scope.inner(self) -> Scope { Scope { ..self, depth: @depth + 1 } }
+fn Scope.inner(self) -> Scope {
+  proved require @depth < @kind.depth
+
+  Scope { ..self, depth: @depth + 1 }
+}
 
 pub fn read_draft(text: Str) -> Draft fails Error {
   var reader = Reader { tokens: Tokens.new(text) }
@@ -34,6 +38,9 @@ pub fn read_draft(text: Str) -> Draft fails Error {
 
 // `nesting` is the number of collections around this geometry.
 fn Reader.geometry(edit self, outer_label: Dimensions?, nesting: Size) -> Geometry fails Error {
+  decreases max_nesting - nesting
+  claim @tokens.remaining() <= old @tokens.remaining()
+
   start = @tokens
   (kind, label) = @header()
   scope = Scope { kind, label: label else outer_label }
@@ -93,15 +100,24 @@ fn label_named(word: Str) -> Dimensions? {
 }
 
 fn Reader.polygon(edit self, scope: Scope) -> Polygon fails Error {
+  proved require scope.depth + 2 == scope.kind.depth
+  claim @tokens.remaining() <= old @tokens.remaining()
+
   @list(scope, :ring, (edit reader, inner) => reader.points(inner))
 }
 
 fn Reader.points(edit self, scope: Scope) -> List<Point> fails Error {
+  proved require scope.depth + 1 == scope.kind.depth
+  claim @tokens.remaining() <= old @tokens.remaining()
+
   @list(scope, :point, (edit reader, inner) => reader.point(inner))
 }
 
 // The standard puts each part in parentheses, but many programs leave them out.
 fn Reader.multi_point_part(edit self, scope: Scope) -> Point? fails Error {
+  proved require scope.depth + 1 == scope.kind.depth
+  claim @tokens.remaining() <= old @tokens.remaining()
+
   if @tokens.peek() == '(' or @tokens.peek_word().equals_no_case_ascii("EMPTY") {
     return @lone_point(scope)
   }
@@ -110,6 +126,9 @@ fn Reader.multi_point_part(edit self, scope: Scope) -> Point? fails Error {
 }
 
 fn Reader.lone_point(edit self, scope: Scope) -> Point? fails Error {
+  proved require scope.depth + 1 == scope.kind.depth
+  claim @tokens.remaining() <= old @tokens.remaining()
+
   if not @open_list(scope) { return none }
   point = @point(scope.inner()) catch error { fail error.inside(:point, 0) }
   if @tokens.peek() == ',' { fail @tokens.error(:extra_point).inside(:point, 1) }
@@ -118,12 +137,17 @@ fn Reader.lone_point(edit self, scope: Scope) -> Point? fails Error {
 }
 
 fn Reader.point(edit self, scope: Scope) -> Point fails Error {
+  proved require scope.depth <= scope.kind.depth
+  claim @tokens.remaining() <= old @tokens.remaining()
+
   if @tokens.peek() == '(' { fail too_deep(@tokens, scope) }
   if not @tokens.is_at_number() { reject_keyword(@tokens, scope) }
 
   start = @tokens
   var numbers: List<Coordinate> = [@tokens.coordinate()]
   while @tokens.peek() is some(next) and next is not ',' | ')' | '(' {
+    decreases @tokens.remaining()
+
     numbers.push(@tokens.coordinate())
   }
 
@@ -140,9 +164,13 @@ inline fn Reader.list<T: Owned>(
   level: Level,
   read_item: fn(edit Reader, Scope) -> T fails Error,
 ) -> List<T> fails Error {
+  proved require scope.depth < scope.kind.depth
+
   var items = List<T>()
   if not @open_list(scope) { return items }
   loop {
+    decreases @tokens.remaining()
+
     index = items.size
     items.push(read_item(edit self, scope.inner()) catch error { fail error.inside(level, index) })
     if @tokens.eat(")") { return items }
@@ -161,8 +189,15 @@ fn Reader.open_list(edit self, scope: Scope) -> Bool fails Error {
 
 // Counts the parentheses that open where a point should be.
 fn too_deep(tokens: Tokens, scope: Scope) -> Error {
+  proved require scope.depth <= scope.kind.depth
+
   var ahead = tokens, depth = scope.depth
-  while ahead.eat("(") { depth += 1 }
+  while ahead.eat("(") {
+    invariant depth + ahead.remaining() <= scope.depth + tokens.remaining()
+
+    depth += 1
+  }
+
   tokens.error(:wrong_depth(scope.kind, depth))
 }
 

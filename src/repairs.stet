@@ -13,12 +13,14 @@ Repair is Shown {
 }
 
 pub fn close_rings(edit geometry: Geometry) -> List<Repair> {
+  claim terminates
   claim is_repaired(old geometry, geometry)
   claim result.size == open_ring_count(old geometry)
 
   match edit geometry {
     :polygon(rings) => close_polygon(edit rings)
     :multi_polygon(parts) => repair_each(edit parts, :part, close_polygon)
+    // allow(deep-input): the geometry comes from the reader, which limits its nesting.
     :collection(members) => repair_each(edit members, :part, close_rings)
     :point(_) | :line_string(_) | :multi_point(_) | :multi_line_string(_) => []
   }

@@ -47,6 +47,8 @@ pub fn Tokens.eat_keyword(edit self, keyword: Str) -> Bool {
 }
 
 pub fn Tokens.coordinate(edit self) -> Coordinate fails Error {
+  claim if succeeds { @remaining() < old @remaining() }
+
   word = @peek_word()
   number = Unbounded.read(word) else fail @unexpected(:number)
   coordinate = Coordinate.of(number) else fail @error(:out_of_range(shortened(word)))
