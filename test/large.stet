@@ -1,0 +1,50 @@
+// Reads, repairs and writes texts that are far larger than the other tests' inputs.
+
+import wkt
+
+const count = 1_000_000
+
+fn round_trip(name: Str, text: Str, expected: Str, repair_count: Int) {
+  start = Clock.monotonic()
+  repaired = wkt.parse_repairing(text)
+  read = Clock.monotonic()
+  if repaired.repairs.size != repair_count { panic("a repair is missing, or extra") }
+  if wkt.write(repaired.shape) != expected { panic("a shape changed") }
+  Console.print(
+    "{name}: {text.size} bytes, read in {read - start}, written in {Clock.monotonic() - read}"
+  )
+}
+
+fn expect_refusal(text: Str, message_start: Str) {
+  _ = wkt.parse(text) catch error {
+    if not "{error}".starts_with(message_start) { panic("a message is wrong") }
+    return
+  }
+
+  panic("a bad shape was accepted")
+}
+
+fn repeated(item: Str, times: Size) -> Text { List.filled(times, item).join(", ") }
+
+fn main() {
+  points = List.filled_by(count, index => "{index}.1234567 -{index}.7654321").join(", ")
+  closed = "POLYGON (({points}, 0.1234567 -0.7654321))"
+  round_trip("one long ring", "POLYGON (({points}))", closed, 1)
+
+  round_trip(
+    "many repairs",
+    "MULTIPOLYGON ({repeated("((0 0, 4 0, 4 3))", count / 4)})",
+    "MULTIPOLYGON ({repeated("((0 0, 4 0, 4 3, 0 0))", count / 4)})",
+    count / 4,
+  )
+
+  members = "GEOMETRYCOLLECTION ZM ({repeated("POINT ZM (1 2 3 4)", count)})"
+  round_trip("many members", members, members, 0)
+
+  digits = "POINT (0.{"123456789".repeat(count)} 1)"
+  round_trip("one long number", digits, digits, 0)
+
+  expect_refusal("LINESTRING ({points}, 1 2 3)", "point {count + 1}: this is XYZ")
+  expect_refusal("POINT {"(".repeat(count)}", "point 1: a POINT needs 1 pair")
+  expect_refusal("GEOMETRYCOLLECTION (".repeat(count), "part 1.1.1")
+}
