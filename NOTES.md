@@ -17,3 +17,17 @@
 5. No coordinate is rounded, and writing a shape and reading it back changes none.
 6. An error names the part, ring and point at fault.
 7. No text crashes or hangs my program.
+
+## Other rules
+- Keywords and labels can be in any case, and a label can be joined to its keyword, as in `POINTM`.
+- `()` means the same as `EMPTY`, and a MULTIPOINT's parts don't need their own parentheses.
+- A number may have a sign and an exponent, and may leave out the digits on one side of its point.
+  NaN and infinities are refused.
+- A very large or small coordinate is written with an exponent, as in `1e21`.
+- An empty member without a label fits a shape of any dimensions. A shape with no points and no
+  labels is XY.
+- If a shape has a label anywhere, that sets its dimensions. Otherwise its first point does, and the
+  first point that differs is the one at fault.
+- A ring can't be `EMPTY`. One with fewer than 3 points is refused as too short, and isn't repaired.
+- A repair repeats the whole first point, including its measure.
+- Only one error is reported. Malformed text comes before any fault in the shape.
