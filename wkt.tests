@@ -55,6 +55,44 @@ test "a labeled measure isn't a height" {
   expect parse(text) == Shape.new(:xym, :point(xym(1, 2, 3)))
 }
 
+// Each way to write a point, with # for its numbers.
+const bodies: List<(Kind, Text)> = [
+  (:point, "(#)"),
+  (:line_string, "(#, #)"),
+  (:polygon, "((#, #, #, #))"),
+  (:multi_point, "((#), (#))"),
+  (:multi_point, "(#, #)"),
+  (:multi_line_string, "((#, #))"),
+  (:multi_polygon, "(((#, #, #, #)))"),
+]
+
+test "a label reaches the points of every kind, from its keyword or from a collection" {
+  (kind, body) = each(bodies)
+  form = each(
+    "{kind.keyword} M {body}",
+    "GEOMETRYCOLLECTION M ({kind.keyword} {body})",
+    "GEOMETRYCOLLECTION M (GEOMETRYCOLLECTION ({kind.keyword} {body}))",
+    "GEOMETRYCOLLECTION (GEOMETRYCOLLECTION M ({kind.keyword} {body}))",
+  )
+  expect parse(form.replace("#", "1 2 3")).dimensions == :xym
+  expect parse(form.replace("#", "1 2")) fails Error { problem: :wrong_count(2, some(:xym)), .. }
+}
+
+test "a label reaches a MULTIPOINT's bare part, and a collection's line" {
+  expect parse("MULTIPOINT M (1 2 3)") == Shape.new(:xym, :multi_point([xym(1, 2, 3)]))
+  expect parse("GEOMETRYCOLLECTION M (LINESTRING (0 0 1, 1 1 2))")
+    == Shape.new(:xym, :collection([:line_string([xym(0, 0, 1), xym(1, 1, 2)])]))
+}
+
+test "a label doesn't reach a later member of any kind" {
+  (kind, body) = each(bodies)
+  member = "{kind.keyword} {body.replace("#", "1 2 3")}"
+  expect parse("GEOMETRYCOLLECTION (POINT M EMPTY, {member})") fails Error {
+    problem: :mixed_dimensions(:xym, :xyz),
+    ..,
+  }
+}
+
 test "a point with other dimensions is named" {
   expect outcome("MULTIPOLYGON(EMPTY, ((0 0, 4 0, 4 3 1, 0 0)))")
     == "part 2, ring 1, point 3: this is XYZ, but the shape is XY"
@@ -160,6 +198,14 @@ test "each repair is reported, and lines are left open" {
       + " MULTIPOLYGON (EMPTY, ((0 0, 4 0, 4 3, 0 0), (2 1, 3 1, 3 2, 2 1))))"
 }
 
+test "a repair adds the whole first point, and reports all of it" {
+  first = Point { ..xyz(0, 0, 1), m: whole(2) }
+  repaired = parse_repairing("POLYGON ZM ((0 0 1 2, 4 0 1 3, 4 3 1 4))")
+  expect write(repaired.shape) == "POLYGON ZM ((0 0 1 2, 4 0 1 3, 4 3 1 4, 0 0 1 2))"
+  expect repaired.repairs == [Repair { place: Place { ring: 1, point: 4 }, added: first }]
+  expect "{repaired.repairs[0]}" == "ring 1, point 4: added (0 0 1 2) to close the ring"
+}
+
 test "a ring is closed by value, exactly" {
   expect parse_repairing("POLYGON((0 1.5, 4 0, 4 3, -0.0 15e-1))").repairs.is_empty()
   expect parse_repairing("POLYGON((0 1.5, 4 0, 4 3, 0 1.50000000000000000000001))").repairs.size
@@ -259,6 +305,13 @@ test "an error says what was expected, and where" {
     == "point 1: a point has 2 to 4 numbers with spaces between them, but this has 1 (line 1, column 7)"
   expect outcome("MULTIPOINT((1 2, 3 4))")
     == "part 1, point 2: a second point isn't allowed inside a single point's parentheses (line 1, column 16)"
+}
+
+test "the lines of a MULTILINESTRING are parts, and not rings" {
+  expect outcome("MULTILINESTRING ((0 0, 1 1), (2 x))")
+    == "part 2, point 1: expected a number, but found 'x' (line 1, column 33)"
+  expect outcome("MULTILINESTRING ((0 0, 1 1), (2 2))")
+    == "part 2: a line needs at least 2 points, but this has 1"
 }
 
 test "a shape starts with a known keyword" {
