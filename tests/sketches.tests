@@ -1,0 +1,62 @@
+// A Shape can't be generated, so sketches are, and every one of them makes a valid shape.
+
+import decimal { Unbounded }
+import wkt { Coordinate, Dimensions, Geometry, Point }
+
+// Up to 38 digits, which is more than a float or an Int holds.
+pub data Number { high: Int, low: u64, exponent: Exponent }
+
+pub type Exponent = near(i8) | far(i32)
+
+pub data Spot { x: Number, y: Number, z: Number, m: Number }
+pub data Path { first: Spot, second: Spot, rest: List<Spot> }
+pub data Loop { start: Spot, path: Path }
+
+pub type Sketch =
+  | point(Spot?)
+  | line_string(Path?)
+  | polygon(List<Loop>)
+  | multi_point(List<Spot?>)
+  | multi_line_string(List<Path?>)
+  | multi_polygon(List<List<Loop>>)
+  | collection(List<Sketch>)
+
+fn Number.coordinate(self) -> Coordinate {
+  exponent = match @exponent {
+    :near(power) => Int(power)
+    :far(power) => Int(power)
+  }
+
+  Coordinate(Unbounded.read("{@high}.{@low}e{exponent}") else panic("not a number"))
+}
+
+fn Spot.point(self, dimensions: Dimensions) -> Point {
+  var point = Point { x: @x.coordinate(), y: @y.coordinate() }
+  if dimensions is :xyz | :xyzm { point.z = @z.coordinate() }
+  if dimensions is :xym | :xyzm { point.m = @m.coordinate() }
+  point
+}
+
+fn line_of(sketch: Path?, dimensions: Dimensions) -> List<Point> {
+  path = sketch else return []
+  ([path.first, path.second] + path.rest).map(spot => spot.point(dimensions))
+}
+
+pub fn polygon_of(loops: [Loop], dimensions: Dimensions) -> List<List<Point>> {
+  loops.map(ring => {
+    start = ring.start.point(dimensions)
+    [start] + line_of(ring.path, dimensions) + [start]
+  })
+}
+
+pub fn geometry_of(sketch: Sketch, dimensions: Dimensions) -> Geometry {
+  match sketch {
+    :point(spot) => :point(spot?.point(dimensions))
+    :line_string(path) => :line_string(line_of(path, dimensions))
+    :polygon(loops) => :polygon(polygon_of(loops, dimensions))
+    :multi_point(spots) => :multi_point(spots.map(spot => spot?.point(dimensions)))
+    :multi_line_string(paths) => :multi_line_string(paths.map(path => line_of(path, dimensions)))
+    :multi_polygon(parts) => :multi_polygon(parts.map(loops => polygon_of(loops, dimensions)))
+    :collection(members) => :collection(members.map(member => geometry_of(member, dimensions)))
+  }
+}

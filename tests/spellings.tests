@@ -1,0 +1,184 @@
+// Tests the reader on text that `write` would never produce. A speller writes a generated shape in
+// any of the ways that are allowed, and notes the place of each token. It shares no code with the
+// package's reader or writer.
+
+import sim { Sim, one_of }
+import wkt { Dimensions, Error, Geometry, Place, Point, Repair, Shape }
+
+import ./sketches { Sketch, geometry_of }
+
+// A whole point is one token. `place` is what an error at the token should name.
+data Token { text: Text, place: Place, is_point: Bool = false }
+
+type Speller {
+  dimensions: Dimensions,
+  leaves_rings_open: Bool = false,
+  tokens: List<Token> = [],
+  has_label: Bool = false,
+  repairs: List<Repair> = [],  // One for each ring that was left open.
+}
+
+fn toss() -> Bool { Sim.below(2) == 1 }
+
+fn any_case(word: Str) -> Text {
+  if toss() { word.lower_ascii() } else { word }
+}
+
+fn part_of(place: Place, index: Size) -> Place { Place { parts: place.parts + [index + 1] } }
+
+fn Speller.put(edit self, text: Str, place: Place) { @tokens.push(Token { text, place }) }
+
+fn Speller.geometry(edit self, geometry: Geometry, place: Place, is_under_label: Bool) {
+  // Only a measure without a height can't be inferred, and members can carry their own labels.
+  needs_label = @dimensions == :xym and not is_under_label and geometry is not :collection(_)
+  is_labeled = @dimensions != :xy and (needs_label or toss())
+  label = if is_labeled { one_of(["", " "]) + any_case(@dimensions.label) } else { "" }
+  @has_label = @has_label or is_labeled
+  @put(any_case(geometry.kind().keyword) + label + " ", place)
+
+  match geometry {
+    :point(point) => @lone_point(point, place, place)
+    :line_string(line) => @points(line, place)
+    :polygon(rings) => @polygon(rings, place)
+    :multi_point(parts) => @parts(parts.size, place, (edit speller, index, part) => {
+      // A part that doesn't start with a parenthesis or EMPTY is taken for a bare point.
+      bare = Place { ..part, point: 1 }
+      if parts[index] is some(point) and toss() {
+        speller.point(point, bare)
+      } else {
+        speller.lone_point(parts[index], part, bare)
+      }
+    })
+    :multi_line_string(lines) =>
+      @parts(lines.size, place, (edit speller, index, part) => speller.points(lines[index], part))
+    :multi_polygon(parts) =>
+      @parts(parts.size, place, (edit speller, index, part) => speller.polygon(parts[index], part))
+    :collection(members) => @parts(members.size, place, (edit speller, index, part) => {
+      speller.geometry(members[index], part, is_under_label or is_labeled)
+    })
+  }
+}
+
+fn Speller.parts(edit self, count: Size, place: Place, spell: fn(edit Speller, Size, Place)) {
+  @list(List.filled_by(count, index => part_of(place, index)), place, spell)
+}
+
+fn Speller.polygon(edit self, rings: [List<Point>], place: Place) {
+  places = List.filled_by(rings.size, index => Place { ..place, ring: index + 1 })
+  @list(places, place, (edit speller, index, ring) => speller.ring(rings[index], ring))
+}
+
+fn Speller.ring(edit self, ring: [Point], place: Place) {
+  would_be_open = Point { ..ring[ring.size - 2], m: none } != Point { ..ring[0], m: none }
+  if not (@leaves_rings_open and would_be_open and toss()) { return @points(ring, place) }
+
+  @repairs.push(Repair { place: Place { ..place, point: ring.size }, added: ring[0] })
+  @points(ring[..ring.size - 1], place)
+}
+
+fn Speller.points(edit self, points: [Point], place: Place) {
+  places = List.filled_by(points.size, index => Place { ..place, point: index + 1 })
+  @list(places, place, (edit speller, index, point) => speller.point(points[index], point))
+}
+
+fn Speller.lone_point(edit self, lone: Point?, place: Place, opening: Place) {
+  point = lone else return @list([], opening, (edit _, _, _) => {})
+  @list([Place { ..place, point: 1 }], opening, (edit speller, _, at) => speller.point(point, at))
+}
+
+fn Speller.point(edit self, point: Point, place: Place) {
+  var text = "{point.x} {point.y}"
+  if point.z is some(z) { text.add(" {z}") }
+  if point.m is some(m) { text.add(" {m}") }
+  @tokens.push(Token { text, place, is_point: true })
+}
+
+// Spells one item at each of `places`.
+fn Speller.list(edit self, places: [Place], opening: Place, spell: fn(edit Speller, Size, Place)) {
+  if places.is_empty() {
+    return @put(one_of(["EMPTY", "empty", "()", "( )"]), opening)
+  }
+
+  @put("(", opening)
+  for index, place in places {
+    spell(edit self, index, place)
+
+    // A comma or a closing parenthesis belongs to the item before it, or to the point that it ends.
+    last = @tokens[@tokens.size - 1]
+    @put(
+      if index + 1 < places.size { "," } else { ")" },
+      if last.is_point { last.place } else { place },
+    )
+  }
+}
+
+fn spell(sketch: Sketch, take speller: Speller) -> Speller {
+  speller.geometry(geometry_of(sketch, speller.dimensions), Place {}, false)
+  speller
+}
+
+fn Speller.text(self) -> Text {
+  @tokens.map(token => one_of(["", "", " ", "\t", "\r\n"]) + token.text).join("")
+}
+
+// A text with no labels and no points is XY.
+fn Speller.shape(self, sketch: Sketch) -> Shape {
+  shows_dimensions = @has_label or @tokens.any(token => token.is_point)
+  Shape.new(if shows_dimensions { @dimensions } else { :xy }, geometry_of(sketch, @dimensions))
+}
+
+// Returns the error from a text that has each token on a line of its own, with one replaced.
+fn Speller.error_with(self, index: Size, replacement: Str) -> Error? {
+  var lines = @tokens.map(token => token.text)
+  lines[index] = replacement
+  refusal(lines.join("\n"))
+}
+
+fn refusal(text: Str) -> Error? {
+  _ = wkt.parse(text) catch error { return error }
+  none
+}
+
+test "every spelling of a shape is read as that shape" (sketch: Sketch, dimensions: Dimensions) {
+  speller = spell(sketch, Speller { dimensions })
+  expect wkt.parse(speller.text()) == speller.shape(sketch)
+}
+
+test "an error names the place of a damaged token" (sketch: Sketch, dimensions: Dimensions) {
+  speller = spell(sketch, Speller { dimensions })
+  for _ in 0..8 {
+    index = Sim.below(speller.tokens.size)
+    error = speller.error_with(index, " ?") else panic("accepted")
+    expect error.problem is :unexpected(_, some("?"))
+    expect error.place == speller.tokens[index].place
+    expect error.position is some(at) and at.line == index + 1 and at.column == 2
+  }
+}
+
+test "an error names a point with other dimensions" (sketch: Sketch, dimensions: Dimensions) {
+  speller = spell(sketch, Speller { dimensions })
+  tokens = speller.tokens
+  points = List.filled_by(tokens.size, index => index).filter(index => tokens[index].is_point)
+
+  // Without a label, the first point sets the dimensions, and so it can't be the one at fault.
+  suspects = points[min(Int(not speller.has_label), points.size)..]
+  if suspects.is_empty() { return }
+
+  index = one_of(suspects)
+  for count in 1..=5 {
+    if count == dimensions.count { continue }
+    expect speller.error_with(index, "7 ".repeat(count))?.place == tokens[index].place
+  }
+}
+
+test "each open ring is refused, or reported in full" (sketch: Sketch, dimensions: Dimensions) {
+  speller = spell(sketch, Speller { dimensions, leaves_rings_open: true })
+  text = speller.text()
+  expect wkt.parse_repairing(text)
+    == wkt.Repaired { shape: speller.shape(sketch), repairs: speller.repairs }
+
+  first = speller.repairs.first() else return
+  error = refusal(text) else panic("accepted")
+  expect error.problem is :unclosed_ring(start, _) and start == first.added
+  expect error.place == Place { ..first.place, point: first.place.point.map(added => added - 1) }
+}
