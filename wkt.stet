@@ -58,6 +58,7 @@ pub fn parse_repairing(text: Str) -> Repaired fails Error {
       and result.shape.dimensions == read.dimensions
       and repairs.is_repaired(read.geometry, result.shape.geometry)
       and result.repairs.size == repairs.open_ring_count(read.geometry)
+      and result.repairs.map(repairs.report_of) == repairs.reports_due(read.geometry)
   }
 
   var draft = reader.read_draft(text)

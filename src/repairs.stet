@@ -16,6 +16,7 @@ pub fn close_rings(edit geometry: Geometry) -> List<Repair> {
   claim terminates
   claim is_repaired(old geometry, geometry)
   claim result.size == open_ring_count(old geometry)
+  claim result.map(report_of) == reports_due(old geometry)
 
   match edit geometry {
     :polygon(rings) => close_polygon(edit rings)
@@ -29,6 +30,7 @@ pub fn close_rings(edit geometry: Geometry) -> List<Repair> {
 fn close_polygon(edit rings: Polygon) -> List<Repair> {
   claim is_repaired_polygon(old rings, rings)
   claim result.size == (old rings).count(ring => is_open(ring))
+  claim result.map(report_of) == polygon_reports(old rings)
 
   repair_each(edit rings, :ring, close_ring)
 }
@@ -36,7 +38,7 @@ fn close_polygon(edit rings: Polygon) -> List<Repair> {
 fn close_ring(edit ring: Ring) -> List<Repair> {
   claim is_repaired_ring(old ring, ring)
   claim result.size == ring.size - old ring.size
-  claim every repair in result { repair.added == ring[0] and repair.place.point == ring.size }
+  claim result.map(report_of) == ring_reports(old ring)
 
   if not needs_closing(ring) { return [] }
   ring.push(ring[0])
@@ -50,8 +52,20 @@ inline fn repair_each<T>(
   repair_item: fn(edit T) -> List<Repair>,
 ) -> List<Repair> {
   var repairs = List<Repair>()
+  spec var by_item: List<List<Report>> = []
   for index in 0..items.size {
-    for repair in take repair_item(edit items[index]) {
+    invariant by_item.size == index
+    invariant repairs.map(report_of) == numbered(level, by_item)
+
+    made = repair_item(edit items[index])
+    spec reports = made.map(report_of)
+    spec earlier = repairs.map(report_of)
+    proof numbered_grows(level, by_item, reports)
+    spec by_item = by_item + [reports]
+    for at, repair in take made {
+      invariant repairs.map(report_of)
+        == earlier + reports[..at].map(report => within(report, level, index + 1))
+
       repairs.push(Repair { ..repair, place: repair.place.inside(level, index) })
     }
   }
@@ -90,6 +104,54 @@ pub spec fn open_ring_count(geometry: Geometry) -> Int {
     :multi_polygon(parts) => parts.sum(rings => rings.count(ring => is_open(ring)))
     :collection(members) => members.sum(member => open_ring_count(member))
     else => 0
+  }
+}
+
+// All that a Repair says. A proof's numbers and lists have no limits, so it needs a type of its
+// own.
+pub spec data Report { parts: List<Int>, ring: Int?, point: Int?, added: Point }
+
+pub spec fn report_of(repair: Repair) -> Report {
+  place = repair.place
+  Report { parts: place.parts, ring: place.ring, point: place.point, added: repair.added }
+}
+
+// One report for each open ring, in the order of the text.
+pub spec fn reports_due(geometry: Geometry) -> List<Report> {
+  match geometry {
+    :polygon(rings) => polygon_reports(rings)
+    :multi_polygon(parts) => numbered(:part, parts.map(rings => polygon_reports(rings)))
+    :collection(members) => numbered(:part, members.map(member => reports_due(member)))
+    else => []
+  }
+}
+
+spec fn polygon_reports(rings: [Ring]) -> List<Report> {
+  numbered(:ring, rings.map(ring => ring_reports(ring)))
+}
+
+spec fn ring_reports(ring: [Point]) -> List<Report> {
+  if not is_open(ring) { return [] }
+  [Report { parts: [], ring: none, point: ring.size + 1, added: ring[0] }]
+}
+
+// Joins the reports of a list's items, and gives each the number of its item, counted from 1.
+spec fn numbered(level: Level, by_item: [List<Report>]) -> List<Report> {
+  last = by_item.last() else return []
+  numbered(level, by_item[..by_item.size - 1])
+    + last.map(report => within(report, level, by_item.size))
+}
+
+proof fn numbered_grows(level: Level, by_item: [List<Report>], last: List<Report>) {
+  claim numbered(level, by_item + [last])
+    == numbered(level, by_item) + last.map(report => within(report, level, by_item.size + 1))
+}
+
+spec fn within(report: Report, level: Level, number: Int) -> Report {
+  match level {
+    :part => Report { ..report, parts: [number] + report.parts }
+    :ring => Report { ..report, ring: number }
+    :point => Report { ..report, point: number }
   }
 }
 
