@@ -53,6 +53,9 @@ pub fn parse(text: Str) -> Shape fails Error {
 pub fn parse_repairing(text: Str) -> Repaired fails Error {
   claim terminates
   claim never panics except ["deep recursion"]
+  claim succeeds
+    == (reader.read_draft(text) returns read
+      and repairs.is_repairable(read.geometry, read.dimensions, 0))
   claim if succeeds {
     reader.read_draft(text) returns read
       and result.shape.dimensions == read.dimensions
@@ -61,8 +64,16 @@ pub fn parse_repairing(text: Str) -> Repaired fails Error {
       and result.repairs.map(repairs.report_of) == repairs.reports_due(read.geometry)
   }
 
+  // Allowing repair does no harm to a text that doesn't need it.
+  claim if parse(text) returns shape {
+    succeeds and result.shape == shape and result.repairs.is_empty()
+  }
+
   var draft = reader.read_draft(text)
+  spec before = draft.geometry
   made = repairs.close_rings(edit draft.geometry)
+  proof repairs.repair_makes_valid(before, draft.geometry, draft.dimensions, 0)
+  proof repairs.valid_needs_no_repair(before, draft.geometry, draft.dimensions, 0)
   Repaired { shape: Shape.new(draft.dimensions, take draft.geometry), repairs: made }
 }
 

@@ -2,8 +2,8 @@
 
 import ./errors { Level, Place }
 import ./geometry { Geometry, Polygon, Ring, needs_closing }
-import ./points { Point }
-import ./shapes { is_same_spot }
+import ./points { Dimensions, Point }
+import ./shapes { all_have, is_ring, is_same_spot, is_valid }
 
 // A point that was added to the end of a ring, and its place in the repaired shape.
 pub data Repair { place: Place, added: Point }
@@ -157,4 +157,62 @@ spec fn within(report: Report, level: Level, number: Int) -> Report {
 
 spec fn is_open(ring: [Point]) -> Bool {
   ring.size >= 3 and not is_same_spot(ring[0], ring[ring.size - 1])
+}
+
+// Whether a geometry has no fault but open rings.
+pub spec fn is_repairable(geometry: Geometry, dimensions: Dimensions, nesting: Int) -> Bool {
+  match geometry {
+    :polygon(rings) => is_repairable_polygon(rings, dimensions)
+    :multi_polygon(parts) => every rings in parts { is_repairable_polygon(rings, dimensions) }
+    :collection(members) => nesting < 100
+      and every member in members { is_repairable(member, dimensions, nesting + 1) }
+    else => is_valid(geometry, dimensions, nesting)
+  }
+}
+
+spec fn is_repairable_polygon(rings: [Ring], dimensions: Dimensions) -> Bool {
+  every ring in rings {
+    is_ring(ring, dimensions) or (is_open(ring) and all_have(ring, dimensions))
+  }
+}
+
+pub proof fn repair_makes_valid(
+  before: Geometry,
+  after: Geometry,
+  dimensions: Dimensions,
+  nesting: Int,
+) {
+  require is_repaired(before, after)
+  claim is_valid(after, dimensions, nesting) == is_repairable(before, dimensions, nesting)
+
+  if before is :collection(members) and after is :collection(closed) {
+    prove every index in 0..members.size {
+      is_valid(closed[index], dimensions, nesting + 1)
+        == is_repairable(members[index], dimensions, nesting + 1)
+    } by {
+      repair_makes_valid(members[index], closed[index], dimensions, nesting + 1)
+    }
+  }
+}
+
+pub proof fn valid_needs_no_repair(
+  before: Geometry,
+  after: Geometry,
+  dimensions: Dimensions,
+  nesting: Int,
+) {
+  require is_repaired(before, after)
+  claim if is_valid(before, dimensions, nesting) {
+    after == before and open_ring_count(before) == 0
+  }
+
+  if is_valid(before, dimensions, nesting)
+      and before is :collection(members)
+      and after is :collection(closed) {
+    prove every index in 0..members.size {
+      closed[index] == members[index] and open_ring_count(members[index]) == 0
+    } by {
+      valid_needs_no_repair(members[index], closed[index], dimensions, nesting + 1)
+    }
+  }
 }

@@ -105,7 +105,7 @@ spec fn is_polygon(rings: [List<Point>], dimensions: Dimensions) -> Bool {
   every ring in rings { is_ring(ring, dimensions) }
 }
 
-spec fn is_ring(ring: [Point], dimensions: Dimensions) -> Bool {
+pub spec fn is_ring(ring: [Point], dimensions: Dimensions) -> Bool {
   ring.size >= 4 and is_same_spot(ring[0], ring[ring.size - 1]) and all_have(ring, dimensions)
 }
 
@@ -117,7 +117,7 @@ spec fn is_lone_point(lone: Point?, dimensions: Dimensions) -> Bool {
   if lone is some(point) { has_dimensions(point, dimensions) } else { true }
 }
 
-spec fn all_have(points: [Point], dimensions: Dimensions) -> Bool {
+pub spec fn all_have(points: [Point], dimensions: Dimensions) -> Bool {
   every point in points { has_dimensions(point, dimensions) }
 }
 
