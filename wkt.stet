@@ -5,6 +5,7 @@ pub module
 must only panic explicitly
 
 import ./src/errors
+import ./src/faults
 import ./src/geometry
 import ./src/points
 import ./src/reader
@@ -40,6 +41,7 @@ pub fn parse(text: Str) -> Shape fails Error {
       and if succeeds {
         result.geometry == read.geometry and result.dimensions == read.dimensions
       }
+      and if fails error { faults.is_first_in(read.geometry, read.dimensions, 0, error) }
   } else {
     fails
   }
@@ -62,6 +64,14 @@ pub fn parse_repairing(text: Str) -> Repaired fails Error {
       and repairs.is_repaired(read.geometry, result.shape.geometry)
       and result.repairs.size == repairs.open_ring_count(read.geometry)
       and result.repairs.map(repairs.report_of) == repairs.reports_due(read.geometry)
+  }
+
+  // A fault in the shape is the first one that repair leaves.
+  claim if reader.read_draft(text) returns read and fails error {
+    any closed: Geometry {
+      repairs.is_repaired(read.geometry, closed)
+        and faults.is_first_in(closed, read.dimensions, 0, error)
+    }
   }
 
   // Allowing repair does no harm to a text that doesn't need it.

@@ -1,6 +1,7 @@
 // A geometry that's known to keep the rules. Every Shape comes from `Shape.new`.
 
 import ./errors { Error, Level }
+import ./faults
 import ./geometry { Geometry, max_nesting, min_line_points, min_ring_points, needs_closing }
 import ./points { Dimensions, Point }
 
@@ -15,6 +16,8 @@ pub fn Shape.new(dimensions: Dimensions, take geometry: Geometry) -> Shape fails
     result.dimensions == dimensions and result.geometry == old geometry
   }
 
+  claim if fails error { faults.is_first_in(old geometry, dimensions, 0, error) }
+
   check_geometry(geometry, dimensions, 0)
   Shape { dimensions, geometry }
 }
@@ -22,6 +25,7 @@ pub fn Shape.new(dimensions: Dimensions, take geometry: Geometry) -> Shape fails
 // `nesting` is the number of collections around this geometry.
 fn check_geometry(geometry: Geometry, dimensions: Dimensions, nesting: Size) fails Error {
   claim succeeds == is_valid(geometry, dimensions, nesting)
+  claim if fails error { faults.is_first_in(geometry, dimensions, nesting, error) }
 
   match geometry {
     :point(point) => check_lone_point(point, dimensions)
@@ -39,12 +43,14 @@ fn check_geometry(geometry: Geometry, dimensions: Dimensions, nesting: Size) fai
 
 fn check_polygon(rings: [List<Point>], dimensions: Dimensions) fails Error {
   claim succeeds == is_polygon(rings, dimensions)
+  claim if fails error { faults.is_in_polygon(rings, dimensions, error) }
 
   check_each(rings, :ring, ring => check_ring(ring, dimensions))
 }
 
 fn check_ring(ring: [Point], dimensions: Dimensions) fails Error {
   claim succeeds == is_ring(ring, dimensions)
+  claim if fails error { faults.is_in_ring(ring, dimensions, error) }
 
   check_points(ring, dimensions)
   if needs_closing(ring) {
@@ -57,6 +63,7 @@ fn check_ring(ring: [Point], dimensions: Dimensions) fails Error {
 
 fn check_line(line: [Point], dimensions: Dimensions) fails Error {
   claim succeeds == is_line(line, dimensions)
+  claim if fails error { faults.is_in_line(line, dimensions, error) }
 
   check_points(line, dimensions)
   if 0 < line.size < min_line_points { fail Error { problem: :short_line(line.size) } }
@@ -64,12 +71,14 @@ fn check_line(line: [Point], dimensions: Dimensions) fails Error {
 
 fn check_lone_point(lone: Point?, dimensions: Dimensions) fails Error {
   claim succeeds == is_lone_point(lone, dimensions)
+  claim if fails error { faults.is_in_lone_point(lone, dimensions, error) }
 
   if lone is some(point) { check_points([point], dimensions) }
 }
 
 fn check_points(points: [Point], dimensions: Dimensions) fails Error {
   claim succeeds == all_have(points, dimensions)
+  claim if fails error { faults.is_odd_point(points, dimensions, error) }
 
   check_each(points, :point, point => {
     if point.dimensions() != dimensions {
@@ -101,7 +110,7 @@ pub spec fn is_valid(geometry: Geometry, dimensions: Dimensions, nesting: Int) -
   }
 }
 
-spec fn is_polygon(rings: [List<Point>], dimensions: Dimensions) -> Bool {
+pub spec fn is_polygon(rings: [List<Point>], dimensions: Dimensions) -> Bool {
   every ring in rings { is_ring(ring, dimensions) }
 }
 
@@ -109,11 +118,11 @@ pub spec fn is_ring(ring: [Point], dimensions: Dimensions) -> Bool {
   ring.size >= 4 and is_same_spot(ring[0], ring[ring.size - 1]) and all_have(ring, dimensions)
 }
 
-spec fn is_line(line: [Point], dimensions: Dimensions) -> Bool {
+pub spec fn is_line(line: [Point], dimensions: Dimensions) -> Bool {
   line.size != 1 and all_have(line, dimensions)
 }
 
-spec fn is_lone_point(lone: Point?, dimensions: Dimensions) -> Bool {
+pub spec fn is_lone_point(lone: Point?, dimensions: Dimensions) -> Bool {
   if lone is some(point) { has_dimensions(point, dimensions) } else { true }
 }
 

@@ -1,0 +1,93 @@
+// What an error from `Shape.new` has to say, for claims. Each rule follows the error's place down
+// into the geometry, and asks that its problem is really there and that all before it is valid.
+
+import ./errors { Error, Place }
+import ./geometry { Geometry, Ring }
+import ./points { Dimensions, Point }
+import ./shapes { all_have, is_line, is_lone_point, is_polygon, is_ring, is_same_spot, is_valid }
+
+pub spec fn is_first_in(
+  geometry: Geometry,
+  dimensions: Dimensions,
+  nesting: Int,
+  error: Error,
+) -> Bool {
+  match geometry {
+    :point(point) => is_in_lone_point(point, dimensions, error)
+    :line_string(line) => is_in_line(line, dimensions, error)
+    :polygon(rings) => is_in_polygon(rings, dimensions, error)
+    :multi_point(points) => part_index(error, points.size) is some(index)
+      and is_in_lone_point(points[index], dimensions, without_part(error))
+      and every point in points[..index] { is_lone_point(point, dimensions) }
+    :multi_line_string(lines) => part_index(error, lines.size) is some(index)
+      and is_in_line(lines[index], dimensions, without_part(error))
+      and every line in lines[..index] { is_line(line, dimensions) }
+    :multi_polygon(parts) => part_index(error, parts.size) is some(index)
+      and is_in_polygon(parts[index], dimensions, without_part(error))
+      and every rings in parts[..index] { is_polygon(rings, dimensions) }
+    :collection(_) if nesting >= 100 => error == Error { problem: :too_many_collections }
+    :collection(members) => part_index(error, members.size) is some(index)
+      and is_first_in(members[index], dimensions, nesting + 1, without_part(error))
+      and every member in members[..index] { is_valid(member, dimensions, nesting + 1) }
+  }
+}
+
+pub spec fn is_in_polygon(rings: [Ring], dimensions: Dimensions, error: Error) -> Bool {
+  index_of(error.place.ring, rings.size) is some(index)
+    and is_in_ring(rings[index], dimensions, Error {
+      ..error,
+      place: Place { ..error.place, ring: none },
+    })
+    and every ring in rings[..index] { is_ring(ring, dimensions) }
+}
+
+pub spec fn is_in_ring(ring: [Point], dimensions: Dimensions, error: Error) -> Bool {
+  if not all_have(ring, dimensions) { return is_odd_point(ring, dimensions, error) }
+  if ring.size >= 3 and not is_same_spot(ring[0], ring[ring.size - 1]) {
+    return error.problem == :unclosed_ring(ring[0], ring[ring.size - 1])
+      and names_point(error, ring.size)
+  }
+
+  error.problem is :short_ring(count)
+    and count == ring.size
+    and count < 4
+    and names_point(error, none)
+}
+
+pub spec fn is_in_line(line: [Point], dimensions: Dimensions, error: Error) -> Bool {
+  if not all_have(line, dimensions) { return is_odd_point(line, dimensions, error) }
+  line.size == 1 and error == Error { problem: :short_line(1) }
+}
+
+pub spec fn is_in_lone_point(lone: Point?, dimensions: Dimensions, error: Error) -> Bool {
+  lone is some(point) and is_odd_point([point], dimensions, error)
+}
+
+// Whether the error names the first of the points that has other dimensions.
+pub spec fn is_odd_point(points: [Point], dimensions: Dimensions, error: Error) -> Bool {
+  index_of(error.place.point, points.size) is some(index)
+    and names_point(error, index + 1)
+    and error.problem == :mixed_dimensions(dimensions, points[index].dimensions())
+    and points[index].dimensions() != dimensions
+    and all_have(points[..index], dimensions)
+}
+
+// Whether the error has this point, and no part, ring or position that hasn't been accounted for.
+spec fn names_point(error: Error, point: Int?) -> Bool {
+  error.place.point == point
+    and error.place.ring is none
+    and error.place.parts.is_empty()
+    and error.position is none
+}
+
+spec fn part_index(error: Error, count: Int) -> Int? { index_of(error.place.parts.first(), count) }
+
+// Places are counted from 1.
+spec fn index_of(number: Int?, count: Int) -> Int? {
+  if number is some(item) and 1 <= item <= count { item - 1 } else { none }
+}
+
+spec fn without_part(error: Error) -> Error {
+  if error.place.parts.is_empty() { return error }
+  Error { ..error, place: Place { ..error.place, parts: error.place.parts[1..] } }
+}
