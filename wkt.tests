@@ -41,6 +41,12 @@ test "case and spacing don't matter" {
   expect outcome("\r\n lineString\tzM(1 2  3 4,5\n6 7 8 ) \n") == "LINESTRING ZM (1 2 3 4, 5 6 7 8)"
 }
 
+test "only spaces, tabs, line breaks and form feeds are blank" {
+  char = Char(u8(each(0..128)))
+  expect (outcome("{char}POINT{char}({char}1{char}2{char}){char}") == "POINT (1 2)")
+    == (char is ' ' | '\t' | '\n' | '\r' | '\x0c')
+}
+
 // ## Dimensions
 
 test "dimensions are inferred when there's no label" {

@@ -14,6 +14,17 @@ pub fn is_in_range(number: Unbounded) -> Bool {
   before_point <= max_digits and after_point <= max_digits
 }
 
+// Reads a decimal, or returns none if the word isn't one or is out of range.
+pub fn coordinate_in(word: Str) -> Coordinate? {
+  claim if result is not none {
+    every byte in word.bytes { byte is '0'..='9' | '+' | '-' | '.' | 'e' | 'E' }
+  }
+
+  claim if result is not none { word.size > 0 and word[0] is '0'..='9' | '+' | '-' | '.' }
+
+  Coordinate.of(try Unbounded.read(word))
+}
+
 // Which numbers a point has. Z is a height, and M is a measure, such as a time or a distance.
 pub table Dimensions | label: Str | count: Int {
   xy                 | ""         | 2

@@ -4,40 +4,83 @@ import decimal { Unbounded }
 import scan
 
 import ./errors { Error, Expected, Problem }
-import ./points { Coordinate }
+import ./lexicon {
+  trimmed, is_word_byte, word_size, after_byte, after_word, next_byte, next_word, number_named,
+}
+import ./points { Coordinate, coordinate_in }
 
 // Keywords and numbers share one set, so that 1-2 or 3x is refused whole and not read as two
 // things.
 const word_bytes =
   ascii_set_where(byte => byte.is_letter() or byte.is_digit() or byte is '+' | '-' | '.' | '_')
 
+const blank = ascii_set(" \t\n\x0c\r")
+
 // How much of a word an error quotes.
 const max_quoted_bytes = 40
 
+// The scanner's own calls for tokens would also skip comments, and a proof can't tell that it has
+// none. So the methods that have claims skip blanks for themselves.
 pub type Tokens { input: scan.Scanner }
 
-pub fn Tokens.new(text: Str) -> Tokens { Tokens { input: scan.new(text) } }
+pub fn Tokens.new(text: Str) -> Tokens {
+  claim result.rest() == text
+
+  Tokens { input: scan.new(text) }
+}
 
 pub fn Tokens.remaining(self) -> Size { @input.remaining() }
 
+pub spec fn Tokens.rest(self) -> [u8] { @input.rest }
+
 // Returns the first byte of the next token, or none at the end of the text.
 pub fn Tokens.peek(self) -> u8? {
+  claim result == next_byte(@rest())
+
   var ahead = @input
-  ahead.skip_to_token()
+  ahead.skip_while(blank)
+  ahead.peek_byte()
 }
 
 // Returns the next token if it's a word, and otherwise "".
 pub fn Tokens.peek_word(self) -> Str {
+  claim result == next_word(@rest())
+
   var ahead = @input
-  ahead.eat_word(word_bytes)
+  ahead.skip_while(blank)
+  prove ahead.rest == trimmed(@rest())
+  proof words_agree(ahead.rest)
+  prove next_word(@rest()) == ahead.rest[..ahead.rest.bytes.skip(0, word_bytes)]
+  ahead.eat_while(word_bytes)
 }
 
 // Whether the next token starts as a number would.
 pub fn Tokens.is_at_number(self) -> Bool { @peek() is some('0'..='9' | '+' | '-' | '.') }
 
-pub fn Tokens.skip_word(edit self) { _ = @input.eat_word(word_bytes) }
+pub fn Tokens.skip_word(edit self) {
+  claim @rest() == after_word(old @rest())
 
-pub fn Tokens.eat(edit self, punctuation: Str) -> Bool { @input.eat_token(punctuation) }
+  @input.skip_while(blank)
+  spec start = @input.rest
+  prove start == trimmed(old @rest())
+  proof words_agree(@input.rest)
+  @input.skip_while(word_bytes)
+  prove @input.rest == start[start.skip(0, word_bytes)..]
+  prove @input.rest == start[word_size(start)..]
+  prove next_word(old @rest()) == start[..word_size(start)]
+}
+
+pub fn Tokens.eat(edit self, punctuation: Str) -> Bool {
+  proved require punctuation.size == 1
+  claim result == (next_byte(old @rest()) == punctuation[0])
+  claim @rest() == if result { after_byte(old @rest()) } else { old @rest() }
+
+  var ahead = @input
+  ahead.skip_while(blank)
+  if not ahead.eat(punctuation) { return false }
+  @input = ahead
+  true
+}
 
 // Consumes the next token if it's this word, in upper or lower case.
 pub fn Tokens.eat_keyword(edit self, keyword: Str) -> Bool {
@@ -48,10 +91,17 @@ pub fn Tokens.eat_keyword(edit self, keyword: Str) -> Bool {
 
 pub fn Tokens.coordinate(edit self) -> Coordinate fails Error {
   claim if succeeds { @remaining() < old @remaining() }
+  claim succeeds == (number_named(next_word(old @rest())) is not none)
+  claim if succeeds {
+    number_named(next_word(old @rest())) == result and @rest() == after_word(old @rest())
+  }
 
   word = @peek_word()
-  number = Unbounded.read(word) else fail @unexpected(:number)
-  coordinate = Coordinate.of(number) else fail @error(:out_of_range(shortened(word)))
+  coordinate = coordinate_in(word) else {
+    if Unbounded.read(word) is none { fail @unexpected(:number) }
+    fail @error(:out_of_range(shortened(word)))
+  }
+
   @skip_word()
   coordinate
 }
@@ -80,4 +130,10 @@ fn Tokens.quote_next(self) -> Text? {
 
 fn shortened(word: Str) -> Text {
   if word.size <= max_quoted_bytes { word } else { "{word.first_bytes(max_quoted_bytes)}..." }
+}
+
+proof fn words_agree(text: [u8]) {
+  claim text.skip(0, word_bytes) == word_size(text)
+
+  prove every byte: u8 { word_bytes.has(byte) == is_word_byte(byte) }
 }
