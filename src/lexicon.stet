@@ -1,5 +1,6 @@
 // What the next token of a text is, for claims.
 
+import ./geometry { Kind }
 import ./points { Coordinate, Dimensions, coordinate_in }
 
 const blank = ascii_set(" \t\n\x0c\r")
@@ -56,4 +57,38 @@ pub spec fn number_named(word: [u8]) -> Coordinate? {
 
   if word.size > 1 << 48 { return none }
   coordinate_in(try word.utf8())
+}
+
+pub spec fn is_empty_next(text: [u8]) -> Bool { next_word(text).equals_no_case_ascii("EMPTY") }
+
+pub spec fn label_named(word: [u8]) -> Dimensions? {
+  opaque
+
+  if word.equals_no_case_ascii("Z") { return :xyz }
+  if word.equals_no_case_ascii("M") { return :xym }
+  if word.equals_no_case_ascii("ZM") { return :xyzm }
+  none
+}
+
+// A keyword, and any label that's joined to it.
+pub spec fn keyword_named(word: [u8]) -> (Kind, Dimensions?)? {
+  opaque
+
+  claim if result is not none {
+    word.size > 0 and word[0] is 'A'..='Z' | 'a'..='z' and not word.equals_no_case_ascii("EMPTY")
+  }
+
+  keyword_if(word, "POINT", :point)
+    else keyword_if(word, "LINESTRING", :line_string)
+    else keyword_if(word, "POLYGON", :polygon)
+    else keyword_if(word, "MULTIPOINT", :multi_point)
+    else keyword_if(word, "MULTILINESTRING", :multi_line_string)
+    else keyword_if(word, "MULTIPOLYGON", :multi_polygon)
+    else keyword_if(word, "GEOMETRYCOLLECTION", :collection)
+}
+
+spec fn keyword_if(word: [u8], keyword: [u8], kind: Kind) -> (Kind, Dimensions?)? {
+  if not word.starts_with_no_case_ascii(keyword) { return none }
+  if word.size == keyword.size { return (kind, none) }
+  (kind, try label_named(word[keyword.size..]))
 }

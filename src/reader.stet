@@ -2,7 +2,11 @@
 
 import ./errors { Error, Level }
 import ./geometry { Geometry, Kind, Polygon, max_nesting }
+import ./lexicon
 import ./points { Coordinate, Dimensions, Point, from_numbers }
+import ./syntax {
+  Found, Header, Item, Items, Node, Numbers, header_at, items_at, node_at, numbers_at,
+}
 import ./tokens { Tokens }
 
 // What a text says, before it's been checked.
@@ -14,6 +18,8 @@ type Reader {
   first_point: Dimensions? = none,
 }
 
+spec fn Reader.rest(self) -> [u8] { @tokens.rest() }
+
 // What's known about the lists that follow a keyword. The label is the keyword's own, or else that
 // of a collection around it. A label never spreads sideways, since it would then turn the heights
 // of the members after it into measures.
@@ -21,6 +27,7 @@ data Scope {
   kind: Kind,
   label: Dimensions?,
   depth: Size = 0,  // How many parentheses have been opened since the keyword.
+  nesting: Size,    // How many collections are around the items.
 }
 
 fn Scope.inner(self) -> Scope {
@@ -30,6 +37,12 @@ fn Scope.inner(self) -> Scope {
 }
 
 pub fn read_draft(text: Str) -> Draft fails Error {
+  claim terminates
+  claim never panics except ["deep recursion"]
+  claim if succeeds {
+    syntax.tree_of(text) is some(tree) and syntax.is_geometry(tree, result.geometry)
+  }
+
   var reader = Reader { tokens: Tokens.new(text) }
   geometry = reader.geometry(none, 0)
   if reader.tokens.peek() is not none { fail reader.tokens.unexpected(:end) }
@@ -38,12 +51,17 @@ pub fn read_draft(text: Str) -> Draft fails Error {
 
 // `nesting` is the number of collections around this geometry.
 fn Reader.geometry(edit self, outer_label: Dimensions?, nesting: Size) -> Geometry fails Error {
-  decreases max_nesting - nesting
+  decreases 2 * (max_nesting - nesting)  // `list` takes the odd numbers in between.
   claim @tokens.remaining() <= old @tokens.remaining()
+  claim if succeeds {
+    node_at(old @rest(), outer_label) is some(found)
+      and @rest() == found.rest
+      and Item.is_described_by(result, found.node)
+  }
 
   start = @tokens
   (kind, label) = @header()
-  scope = Scope { kind, label: label else outer_label }
+  scope = Scope { kind, label: label else outer_label, nesting }
   match kind {
     :point => :point(@lone_point(scope))
     :line_string => :line_string(@points(scope))
@@ -56,8 +74,9 @@ fn Reader.geometry(edit self, outer_label: Dimensions?, nesting: Size) -> Geomet
       :multi_polygon(@list(scope, :part, (edit reader, inner) => reader.polygon(inner)))
     :collection => {
       if nesting >= max_nesting { fail start.error(:too_many_collections) }
+      inside = Scope { ..scope, nesting: nesting + 1 }
       :collection(
-        @list(scope, :part, (edit reader, inner) => reader.geometry(inner.label, nesting + 1))
+        @list(inside, :part, (edit reader, inner) => reader.geometry(inner.label, inner.nesting))
       )
     }
   }
@@ -65,6 +84,10 @@ fn Reader.geometry(edit self, outer_label: Dimensions?, nesting: Size) -> Geomet
 
 // Reads a keyword and any label, which may be joined to it, as in POINTM.
 fn Reader.header(edit self) -> (Kind, Dimensions?) fails Error {
+  claim if succeeds {
+    header_at(old @rest()) == Header { kind: result.0, label: result.1, rest: @rest() }
+  }
+
   start = @tokens
   (kind, joined) = split_keyword(@tokens.peek_word()) else fail @tokens.unexpected(:keyword)
   @tokens.skip_word()
@@ -78,6 +101,8 @@ fn Reader.header(edit self) -> (Kind, Dimensions?) fails Error {
 }
 
 fn split_keyword(word: Str) -> (Kind, Dimensions?)? {
+  claim result == lexicon.keyword_named(word)
+
   upper = word.upper_ascii()
   for kind in Kind.all {
     suffix = upper.strip_prefix(kind.keyword) else continue
@@ -95,6 +120,8 @@ fn Reader.label(edit self) -> Dimensions? {
 }
 
 fn label_named(word: Str) -> Dimensions? {
+  claim result == lexicon.label_named(word)
+
   if word.is_empty() { return none }
   Dimensions.all.first_where(dimensions => word.equals_no_case_ascii(dimensions.label))
 }
@@ -102,6 +129,11 @@ fn label_named(word: Str) -> Dimensions? {
 fn Reader.polygon(edit self, scope: Scope) -> Polygon fails Error {
   proved require scope.depth + 2 == scope.kind.depth
   claim @tokens.remaining() <= old @tokens.remaining()
+  claim if succeeds {
+    node_at(old @rest(), scope.label) is some(found)
+      and @rest() == found.rest
+      and Item.is_described_by(result, found.node)
+  }
 
   @list(scope, :ring, (edit reader, inner) => reader.points(inner))
 }
@@ -109,6 +141,11 @@ fn Reader.polygon(edit self, scope: Scope) -> Polygon fails Error {
 fn Reader.points(edit self, scope: Scope) -> List<Point> fails Error {
   proved require scope.depth + 1 == scope.kind.depth
   claim @tokens.remaining() <= old @tokens.remaining()
+  claim if succeeds {
+    node_at(old @rest(), scope.label) is some(found)
+      and @rest() == found.rest
+      and Item.is_described_by(result, found.node)
+  }
 
   @list(scope, :point, (edit reader, inner) => reader.point(inner))
 }
@@ -117,6 +154,11 @@ fn Reader.points(edit self, scope: Scope) -> List<Point> fails Error {
 fn Reader.multi_point_part(edit self, scope: Scope) -> Point? fails Error {
   proved require scope.depth + 1 == scope.kind.depth
   claim @tokens.remaining() <= old @tokens.remaining()
+  claim if succeeds {
+    node_at(old @rest(), scope.label) is some(found)
+      and @rest() == found.rest
+      and Item.is_described_by(result, found.node)
+  }
 
   if @tokens.peek() == '(' or @tokens.peek_word().equals_no_case_ascii("EMPTY") {
     return @lone_point(scope)
@@ -128,6 +170,12 @@ fn Reader.multi_point_part(edit self, scope: Scope) -> Point? fails Error {
 fn Reader.lone_point(edit self, scope: Scope) -> Point? fails Error {
   proved require scope.depth + 1 == scope.kind.depth
   claim @tokens.remaining() <= old @tokens.remaining()
+  claim if succeeds {
+    node_at(old @rest(), scope.label) is some(found)
+      and @rest() == found.rest
+      and found.node is :list(_)
+      and Item.is_described_by(result, found.node)
+  }
 
   if not @open_list(scope) { return none }
   point = @point(scope.inner()) catch error { fail error.inside(:point, 0) }
@@ -139,6 +187,11 @@ fn Reader.lone_point(edit self, scope: Scope) -> Point? fails Error {
 fn Reader.point(edit self, scope: Scope) -> Point fails Error {
   proved require scope.depth <= scope.kind.depth
   claim @tokens.remaining() <= old @tokens.remaining()
+  claim if succeeds {
+    node_at(old @rest(), scope.label) is some(found)
+      and @rest() == found.rest
+      and found.node == :point(result)
+  }
 
   if @tokens.peek() == '(' { fail too_deep(@tokens, scope) }
   if not @tokens.is_at_number() { reject_keyword(@tokens, scope) }
@@ -147,6 +200,14 @@ fn Reader.point(edit self, scope: Scope) -> Point fails Error {
   var numbers: List<Coordinate> = [@tokens.coordinate()]
   while @tokens.peek() is some(next) and next is not ',' | ')' | '(' {
     decreases @tokens.remaining()
+    invariant numbers_at(old @rest())
+      == if syntax.ends_numbers(@rest()) {
+        some(Numbers { values: numbers, rest: @rest() })
+      } else if numbers_at(@rest()) is some(others) {
+        some(Numbers { values: numbers + others.values, rest: others.rest })
+      } else {
+        none
+      }
 
     numbers.push(@tokens.coordinate())
   }
@@ -158,19 +219,34 @@ fn Reader.point(edit self, scope: Scope) -> Point fails Error {
 }
 
 // Reads EMPTY, or items in parentheses. An error in an item gets that item's number.
-inline fn Reader.list<T: Owned>(
+inline fn Reader.list<T: Owned + Item>(
   edit self,
   scope: Scope,
   level: Level,
   read_item: fn(edit Reader, Scope) -> T fails Error,
 ) -> List<T> fails Error {
-  proved require scope.depth < scope.kind.depth
+  proved require scope.depth + 1 + T.depth() == scope.kind.depth
+  decreases 2 * (max_nesting - scope.nesting) + 1
+  claim @tokens.remaining() <= old @tokens.remaining()
+  claim if succeeds {
+    node_at(old @rest(), scope.label) is some(found)
+      and @rest() == found.rest
+      and Item.is_described_by(result, found.node)
+  }
 
   var items = List<T>()
   if not @open_list(scope) { return items }
+  spec first = @rest()
+  spec var nodes: List<Node> = []
   loop {
     decreases @tokens.remaining()
+    invariant nodes.size == items.size
+    invariant every index in 0..items.size { items[index].is_described_by(nodes[index]) }
+    invariant items_at(first, scope.label) == items_at(@rest(), scope.label)
+      .map(others => Items { ..others, nodes: nodes + others.nodes })
 
+    spec nodes = nodes
+      + if node_at(@rest(), scope.label) is some(found) { [found.node] } else { [] }
     index = items.size
     items.push(read_item(edit self, scope.inner()) catch error { fail error.inside(level, index) })
     if @tokens.eat(")") { return items }

@@ -1,0 +1,147 @@
+// What a text says, for claims. Any text is first taken as a tree of keywords, lists and points,
+// whatever its kind. The rules after that say which trees are geometries.
+
+import type_parts { Optional }
+
+import ./geometry { Geometry, Kind, Line }
+import ./lexicon {
+  after_byte, after_word, is_empty_next, keyword_named, label_named, next_byte, next_word,
+  number_named,
+}
+import ./points { Coordinate, Dimensions, Point, from_numbers }
+
+pub spec type Node =
+  | point(Point)
+  | list(List<Node>)
+  | shape(Kind, Dimensions?, Node)  // A keyword, its own label, and what follows them.
+
+// What a text starts with, and the rest of the text.
+pub spec data Found { node: Node, rest: [u8] }
+pub spec data Items { nodes: List<Node>, rest: [u8] }
+pub spec data Header { kind: Kind, label: Dimensions?, rest: [u8] }
+pub spec data Numbers { values: List<Coordinate>, rest: [u8] }
+
+// The tree that a whole text spells, if any.
+pub spec fn tree_of(text: [u8]) -> Node? {
+  found = try node_at(text, none)
+  if next_byte(found.rest) is none { found.node } else { none }
+}
+
+// `label` is that of the nearest keyword around the text that has one.
+pub spec fn node_at(text: [u8], label: Dimensions?) -> Found? {
+  decreases (text.size, 0)
+  claim if result is some(found) { found.rest.size < text.size }
+
+  if is_empty_next(text) { return Found { node: :list([]), rest: after_word(text) } }
+  if next_byte(text) == '(' {
+    inside = after_byte(text)
+    if next_byte(inside) == ')' { return Found { node: :list([]), rest: after_byte(inside) } }
+    items = try items_at(inside, label)
+    return Found { node: :list(items.nodes), rest: items.rest }
+  }
+
+  if header_at(text) is some(header) {
+    body = try node_at(header.rest, header.label else label)
+    return Found { node: :shape(header.kind, header.label, body.node), rest: body.rest }
+  }
+
+  numbers = try numbers_at(text)
+  if numbers.values.size > 4 { return none }
+  Found { node: :point(try from_numbers(numbers.values, label)), rest: numbers.rest }
+}
+
+// Items with commas between them, and then a closing parenthesis.
+pub spec fn items_at(text: [u8], label: Dimensions?) -> Items? {
+  decreases (text.size, 1)
+  claim if result is some(items) { items.rest.size < text.size and items.nodes.size > 0 }
+
+  first = try node_at(text, label)
+  if next_byte(first.rest) == ')' {
+    return Items { nodes: [first.node], rest: after_byte(first.rest) }
+  }
+
+  if next_byte(first.rest) != ',' { return none }
+  others = try items_at(after_byte(first.rest), label)
+  Items { nodes: [first.node] + others.nodes, rest: others.rest }
+}
+
+pub spec fn header_at(text: [u8]) -> Header? {
+  opaque
+
+  claim if result is some(header) { header.rest.size < text.size }
+
+  (kind, joined) = try keyword_named(next_word(text))
+  rest = after_word(text)
+  if joined is none and label_named(next_word(rest)) is some(label) {
+    return Header { kind, label, rest: after_word(rest) }
+  }
+
+  Header { kind, label: joined, rest }
+}
+
+// One or more numbers, up to the next punctuation.
+pub spec fn numbers_at(text: [u8]) -> Numbers? {
+  decreases text.size
+  claim if result is some(numbers) { numbers.rest.size < text.size and numbers.values.size > 0 }
+
+  first = try number_named(next_word(text))
+  rest = after_word(text)
+  if ends_numbers(rest) { return Numbers { values: [first], rest } }
+  others = try numbers_at(rest)
+  Numbers { values: [first] + others.values, rest: others.rest }
+}
+
+pub spec fn ends_numbers(text: [u8]) -> Bool { next_byte(text) is none | some(',' | '(' | ')') }
+
+// ## Which geometry a tree describes
+
+pub spec fn is_geometry(node: Node, geometry: Geometry) -> Bool {
+  :shape(kind, _, body) = node else return false
+  :list(items) = body else return false
+  match geometry {
+    :point(point) => kind == :point and point.is_described_by(body)
+    :line_string(line) => kind == :line_string and line.is_described_by(body)
+    :polygon(rings) => kind == :polygon and rings.is_described_by(body)
+    :multi_point(points) => kind == :multi_point and points.is_described_by(body)
+    :multi_line_string(lines) => kind == :multi_line_string and lines.is_described_by(body)
+    :multi_polygon(parts) => kind == :multi_polygon and parts.is_described_by(body)
+    :collection(members) => kind == :collection
+      and items.size == members.size
+      and every index in 0..members.size { is_geometry(items[index], members[index]) }
+  }
+}
+
+// What the reader puts in a list. It lets one claim cover lists of every kind of item.
+pub trait Item {
+  // How many pairs of parentheses it has around its points, if it has no keyword.
+  spec depth() -> Int
+  spec is_described_by(self, node: Node) -> Bool
+}
+
+pub Point is Item {
+  spec fn depth() -> Int { 0 }
+  spec fn is_described_by(self, node: Node) -> Bool { node == :point(self) }
+}
+
+pub List<T: Item> is Item {
+  spec fn depth() -> Int { T.depth() + 1 }
+  spec fn is_described_by(self, node: Node) -> Bool {
+    node is :list(items)
+      and items.size == @size
+      and every index in 0..@size { self[index].is_described_by(items[index]) }
+  }
+}
+
+// A MULTIPOINT's part.
+pub Optional<T: Item> is Item {
+  spec fn depth() -> Int { T.depth() + 1 }
+  spec fn is_described_by(self, node: Node) -> Bool {
+    point = self else return node == :list([])
+    point.is_described_by(if node is :list([only]) { only } else { node })
+  }
+}
+
+pub Geometry is Item {
+  spec fn depth() -> Int { 0 }
+  spec fn is_described_by(self, node: Node) -> Bool { is_geometry(node, self) }
+}
