@@ -5,7 +5,8 @@ import ./geometry { Geometry, Kind, Polygon, max_nesting }
 import ./lexicon
 import ./points { Coordinate, Dimensions, Point, from_numbers }
 import ./syntax {
-  Found, Header, Item, Items, Node, Numbers, header_at, items_at, node_at, numbers_at,
+  Found, Header, Item, Items, Node, Numbers, header_at, items_at, labels_agree, labels_in, node_at,
+  numbers_at, points_in,
 }
 import ./tokens { Tokens }
 
@@ -19,6 +20,17 @@ type Reader {
 }
 
 spec fn Reader.rest(self) -> [u8] { @tokens.rest() }
+
+// Whether this is what `before` becomes by reading what was found.
+spec fn Reader.has_read(self, before: Reader, found: Found) -> Bool {
+  @rest() == found.rest and @has_noted(before, labels_in(found.node), points_in(found.node))
+}
+
+spec fn Reader.has_noted(self, before: Reader, labels: [Dimensions], points: [Point]) -> Bool {
+  labels_agree(before.declared, labels)
+    and @declared == (before.declared else labels.first())
+    and @first_point == (before.first_point else points.first()?.dimensions())
+}
 
 // What's known about the lists that follow a keyword. The label is the keyword's own, or else that
 // of a collection around it. A label never spreads sideways, since it would then turn the heights
@@ -40,7 +52,10 @@ pub fn read_draft(text: Str) -> Draft fails Error {
   claim terminates
   claim never panics except ["deep recursion"]
   claim if succeeds {
-    syntax.tree_of(text) is some(tree) and syntax.is_geometry(tree, result.geometry)
+    syntax.tree_of(text) is some(tree)
+      and syntax.is_geometry(tree, result.geometry)
+      and labels_agree(none, labels_in(tree))
+      and result.dimensions == syntax.dimensions_of(tree)
   }
 
   var reader = Reader { tokens: Tokens.new(text) }
@@ -55,7 +70,7 @@ fn Reader.geometry(edit self, outer_label: Dimensions?, nesting: Size) -> Geomet
   claim @tokens.remaining() <= old @tokens.remaining()
   claim if succeeds {
     node_at(old @rest(), outer_label) is some(found)
-      and @rest() == found.rest
+      and @has_read(old self, found)
       and Item.is_described_by(result, found.node)
   }
 
@@ -86,6 +101,7 @@ fn Reader.geometry(edit self, outer_label: Dimensions?, nesting: Size) -> Geomet
 fn Reader.header(edit self) -> (Kind, Dimensions?) fails Error {
   claim if succeeds {
     header_at(old @rest()) == Header { kind: result.0, label: result.1, rest: @rest() }
+      and @has_noted(old self, if result.1 is some(label) { [label] } else { [] }, [])
   }
 
   start = @tokens
@@ -131,7 +147,7 @@ fn Reader.polygon(edit self, scope: Scope) -> Polygon fails Error {
   claim @tokens.remaining() <= old @tokens.remaining()
   claim if succeeds {
     node_at(old @rest(), scope.label) is some(found)
-      and @rest() == found.rest
+      and @has_read(old self, found)
       and Item.is_described_by(result, found.node)
   }
 
@@ -143,7 +159,7 @@ fn Reader.points(edit self, scope: Scope) -> List<Point> fails Error {
   claim @tokens.remaining() <= old @tokens.remaining()
   claim if succeeds {
     node_at(old @rest(), scope.label) is some(found)
-      and @rest() == found.rest
+      and @has_read(old self, found)
       and Item.is_described_by(result, found.node)
   }
 
@@ -156,7 +172,7 @@ fn Reader.multi_point_part(edit self, scope: Scope) -> Point? fails Error {
   claim @tokens.remaining() <= old @tokens.remaining()
   claim if succeeds {
     node_at(old @rest(), scope.label) is some(found)
-      and @rest() == found.rest
+      and @has_read(old self, found)
       and Item.is_described_by(result, found.node)
   }
 
@@ -172,7 +188,7 @@ fn Reader.lone_point(edit self, scope: Scope) -> Point? fails Error {
   claim @tokens.remaining() <= old @tokens.remaining()
   claim if succeeds {
     node_at(old @rest(), scope.label) is some(found)
-      and @rest() == found.rest
+      and @has_read(old self, found)
       and found.node is :list(_)
       and Item.is_described_by(result, found.node)
   }
@@ -189,7 +205,7 @@ fn Reader.point(edit self, scope: Scope) -> Point fails Error {
   claim @tokens.remaining() <= old @tokens.remaining()
   claim if succeeds {
     node_at(old @rest(), scope.label) is some(found)
-      and @rest() == found.rest
+      and @has_read(old self, found)
       and found.node == :point(result)
   }
 
@@ -230,7 +246,7 @@ inline fn Reader.list<T: Owned + Item>(
   claim @tokens.remaining() <= old @tokens.remaining()
   claim if succeeds {
     node_at(old @rest(), scope.label) is some(found)
-      and @rest() == found.rest
+      and @has_read(old self, found)
       and Item.is_described_by(result, found.node)
   }
 
@@ -241,6 +257,11 @@ inline fn Reader.list<T: Owned + Item>(
   loop {
     decreases @tokens.remaining()
     invariant nodes.size == items.size
+    invariant @has_noted(
+      old self,
+      nodes.flat_map(node => labels_in(node)),
+      nodes.flat_map(node => points_in(node)),
+    )
     invariant every index in 0..items.size { items[index].is_described_by(nodes[index]) }
     invariant items_at(first, scope.label) == items_at(@rest(), scope.label)
       .map(others => Items { ..others, nodes: nodes + others.nodes })

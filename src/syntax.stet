@@ -145,3 +145,32 @@ pub Geometry is Item {
   spec fn depth() -> Int { 0 }
   spec fn is_described_by(self, node: Node) -> Bool { is_geometry(node, self) }
 }
+
+// ## Dimensions
+
+// Any label sets the dimensions, and otherwise the first point does.
+pub spec fn dimensions_of(node: Node) -> Dimensions {
+  labels_in(node).first() else points_in(node).first()?.dimensions() else :xy
+}
+
+pub spec fn labels_in(node: Node) -> List<Dimensions> {
+  match node {
+    :point(_) => []
+    :list(items) => items.flat_map(item => labels_in(item))
+    :shape(_, none, body) => labels_in(body)
+    :shape(_, some(label), body) => [label] + labels_in(body)
+  }
+}
+
+pub spec fn points_in(node: Node) -> List<Point> {
+  match node {
+    :point(point) => [point]
+    :list(items) => items.flat_map(item => points_in(item))
+    :shape(_, _, body) => points_in(body)
+  }
+}
+
+// Whether the labels agree with one another, and with any that came before them.
+pub spec fn labels_agree(earlier: Dimensions?, labels: [Dimensions]) -> Bool {
+  every label in labels { label == (earlier else labels[0]) }
+}
