@@ -26,6 +26,13 @@ spec fn Reader.has_read(self, before: Reader, found: Found) -> Bool {
   @rest() == found.rest and @has_noted(before, labels_in(found.node), points_in(found.node))
 }
 
+// Whether an item of this type comes next, with no label that disagrees.
+spec fn Reader.is_at<T: Item>(self, label: Dimensions?, nesting: Int) -> Bool {
+  node_at(@rest(), label) is some(found)
+    and T.fits(found.node, nesting)
+    and labels_agree(@declared, labels_in(found.node))
+}
+
 spec fn Reader.has_noted(self, before: Reader, labels: [Dimensions], points: [Point]) -> Bool {
   labels_agree(before.declared, labels)
     and @declared == (before.declared else labels.first())
@@ -51,6 +58,12 @@ fn Scope.inner(self) -> Scope {
 pub fn read_draft(text: Str) -> Draft fails Error {
   claim terminates
   claim never panics except ["deep recursion"]
+  claim if syntax.tree_of(text) is some(tree)
+      and syntax.is_well_nested(tree, 0)
+      and labels_agree(none, labels_in(tree)) {
+    succeeds
+  }
+
   claim if succeeds {
     syntax.tree_of(text) is some(tree)
       and syntax.is_geometry(tree, result.geometry)
@@ -68,6 +81,7 @@ pub fn read_draft(text: Str) -> Draft fails Error {
 fn Reader.geometry(edit self, outer_label: Dimensions?, nesting: Size) -> Geometry fails Error {
   decreases 2 * (max_nesting - nesting)  // `list` takes the odd numbers in between.
   claim @tokens.remaining() <= old @tokens.remaining()
+  claim if (old self).is_at<Geometry>(outer_label, nesting) { succeeds }
   claim if succeeds {
     node_at(old @rest(), outer_label) is some(found)
       and @has_read(old self, found)
@@ -99,6 +113,11 @@ fn Reader.geometry(edit self, outer_label: Dimensions?, nesting: Size) -> Geomet
 
 // Reads a keyword and any label, which may be joined to it, as in POINTM.
 fn Reader.header(edit self) -> (Kind, Dimensions?) fails Error {
+  claim if header_at(old @rest()) is some(header)
+      and (header.label is none or old @declared is none or header.label == old @declared) {
+    succeeds
+  }
+
   claim if succeeds {
     header_at(old @rest()) == Header { kind: result.0, label: result.1, rest: @rest() }
       and @has_noted(old self, if result.1 is some(label) { [label] } else { [] }, [])
@@ -145,6 +164,7 @@ fn label_named(word: Str) -> Dimensions? {
 fn Reader.polygon(edit self, scope: Scope) -> Polygon fails Error {
   proved require scope.depth + 2 == scope.kind.depth
   claim @tokens.remaining() <= old @tokens.remaining()
+  claim if (old self).is_at<Polygon>(scope.label, scope.nesting) { succeeds }
   claim if succeeds {
     node_at(old @rest(), scope.label) is some(found)
       and @has_read(old self, found)
@@ -157,6 +177,7 @@ fn Reader.polygon(edit self, scope: Scope) -> Polygon fails Error {
 fn Reader.points(edit self, scope: Scope) -> List<Point> fails Error {
   proved require scope.depth + 1 == scope.kind.depth
   claim @tokens.remaining() <= old @tokens.remaining()
+  claim if (old self).is_at<List<Point>>(scope.label, scope.nesting) { succeeds }
   claim if succeeds {
     node_at(old @rest(), scope.label) is some(found)
       and @has_read(old self, found)
@@ -170,6 +191,7 @@ fn Reader.points(edit self, scope: Scope) -> List<Point> fails Error {
 fn Reader.multi_point_part(edit self, scope: Scope) -> Point? fails Error {
   proved require scope.depth + 1 == scope.kind.depth
   claim @tokens.remaining() <= old @tokens.remaining()
+  claim if (old self).is_at<Point?>(scope.label, scope.nesting) { succeeds }
   claim if succeeds {
     node_at(old @rest(), scope.label) is some(found)
       and @has_read(old self, found)
@@ -186,6 +208,11 @@ fn Reader.multi_point_part(edit self, scope: Scope) -> Point? fails Error {
 fn Reader.lone_point(edit self, scope: Scope) -> Point? fails Error {
   proved require scope.depth + 1 == scope.kind.depth
   claim @tokens.remaining() <= old @tokens.remaining()
+  claim if (old self).is_at<Point?>(scope.label, scope.nesting)
+      and not (old self).is_at<Point>(scope.label, scope.nesting) {
+    succeeds
+  }
+
   claim if succeeds {
     node_at(old @rest(), scope.label) is some(found)
       and @has_read(old self, found)
@@ -203,6 +230,7 @@ fn Reader.lone_point(edit self, scope: Scope) -> Point? fails Error {
 fn Reader.point(edit self, scope: Scope) -> Point fails Error {
   proved require scope.depth <= scope.kind.depth
   claim @tokens.remaining() <= old @tokens.remaining()
+  claim if (old self).is_at<Point>(scope.label, scope.nesting) { succeeds }
   claim if succeeds {
     node_at(old @rest(), scope.label) is some(found)
       and @has_read(old self, found)
@@ -244,6 +272,7 @@ inline fn Reader.list<T: Owned + Item>(
   proved require scope.depth + 1 + T.depth() == scope.kind.depth
   decreases 2 * (max_nesting - scope.nesting) + 1
   claim @tokens.remaining() <= old @tokens.remaining()
+  claim if (old self).is_at<List<T>>(scope.label, scope.nesting) { succeeds }
   claim if succeeds {
     node_at(old @rest(), scope.label) is some(found)
       and @has_read(old self, found)

@@ -111,39 +111,68 @@ pub spec fn is_geometry(node: Node, geometry: Geometry) -> Bool {
   }
 }
 
+// Whether a tree is nested as its keyword asks, inside so many collections.
+pub spec fn is_well_nested(node: Node, nesting: Int) -> Bool {
+  :shape(kind, _, body) = node else return false
+  :list(items) = body else return false
+  match kind {
+    :point => Optional<Point>.fits(body, nesting)
+    :line_string => List<Point>.fits(body, nesting)
+    :polygon | :multi_line_string => List<List<Point>>.fits(body, nesting)
+    :multi_point => List<Optional<Point>>.fits(body, nesting)
+    :multi_polygon => List<List<List<Point>>>.fits(body, nesting)
+    :collection => nesting < 100 and every item in items { is_well_nested(item, nesting + 1) }
+  }
+}
+
 // What the reader puts in a list. It lets one claim cover lists of every kind of item.
 pub trait Item {
   // How many pairs of parentheses it has around its points, if it has no keyword.
   spec depth() -> Int
   spec is_described_by(self, node: Node) -> Bool
+
+  // Whether a tree is nested rightly for this type, inside so many collections.
+  spec fits(node: Node, nesting: Int) -> Bool
 }
 
 pub Point is Item {
   spec fn depth() -> Int { 0 }
   spec fn is_described_by(self, node: Node) -> Bool { node == :point(self) }
+  spec fn fits(node: Node, _nesting: Int) -> Bool { node is :point(_) }
 }
 
 pub List<T: Item> is Item {
   spec fn depth() -> Int { T.depth() + 1 }
+
   spec fn is_described_by(self, node: Node) -> Bool {
     node is :list(items)
       and items.size == @size
       and every index in 0..@size { self[index].is_described_by(items[index]) }
+  }
+
+  spec fn fits(node: Node, nesting: Int) -> Bool {
+    node is :list(items) and every item in items { T.fits(item, nesting) }
   }
 }
 
 // A MULTIPOINT's part.
 pub Optional<T: Item> is Item {
   spec fn depth() -> Int { T.depth() + 1 }
+
   spec fn is_described_by(self, node: Node) -> Bool {
     point = self else return node == :list([])
     point.is_described_by(if node is :list([only]) { only } else { node })
+  }
+
+  spec fn fits(node: Node, nesting: Int) -> Bool {
+    node == :list([]) or T.fits(if node is :list([only]) { only } else { node }, nesting)
   }
 }
 
 pub Geometry is Item {
   spec fn depth() -> Int { 0 }
   spec fn is_described_by(self, node: Node) -> Bool { is_geometry(node, self) }
+  spec fn fits(node: Node, nesting: Int) -> Bool { is_well_nested(node, nesting) }
 }
 
 // ## Dimensions
