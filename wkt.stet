@@ -4,6 +4,8 @@ pub module
 
 must only panic explicitly
 
+import decimal
+
 import ./src/errors
 import ./src/faults
 import ./src/geometry
@@ -11,6 +13,7 @@ import ./src/points
 import ./src/reader
 import ./src/repairs
 import ./src/shapes
+import ./src/spelling
 import ./src/writer
 
 pub type Shape = shapes.Shape
@@ -88,4 +91,10 @@ pub fn parse_repairing(text: Str) -> Repaired fails Error {
 }
 
 // Returns the shape's text. Heights and measures are always labeled, so no reader has to guess.
-pub fn write(shape: Shape) -> Text { writer.write(shape) }
+pub fn write(shape: Shape) -> Text {
+  claim terminates
+  claim never panics except ["deep recursion", decimal.Unbounded.text]
+  claim result == spelling.text_of(spelling.tree_for(shape.geometry, shape.dimensions))
+
+  writer.write(shape)
+}

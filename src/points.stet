@@ -2,6 +2,8 @@
 
 import decimal { Unbounded }
 
+import ./spelling
+
 // `Unbounded.read` silently clamps an exponent at 2^56, which would change a coordinate. Every
 // number that it clamps has more digits than this when it's written out in full.
 pub const max_digits = 10_000_000_000_000_000
@@ -80,6 +82,8 @@ pub fn Point.dimensions(self) -> Dimensions {
 
 Point is Shown {
   fn text(self) -> Text {
+    claim result == spelling.point_text(self)
+
     var text = "{@x} {@y}"
     if @z is some(z) { text.add(" {z}") }
     if @m is some(m) { text.add(" {m}") }

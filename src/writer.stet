@@ -3,49 +3,70 @@
 import ./geometry { Geometry, Polygon }
 import ./points { Dimensions, Point }
 import ./shapes { Shape }
+import ./spelling { Written, joined, text_of, tree_for }
+
+type Writer { dimensions: Dimensions, out: Text = "" }
+
+// Whether this is `before` with an item's text added, and no other change.
+spec fn Writer.has_put<T: Written>(self, before: Writer, item: T) -> Bool {
+  @dimensions == before.dimensions and @out == before.out + text_of(item.tree(@dimensions))
+}
 
 pub fn write(shape: Shape) -> Text {
-  var out = ""
-  put_geometry(edit out, shape.geometry, shape.dimensions)
-  out
+  claim result == text_of(tree_for(shape.geometry, shape.dimensions))
+
+  var writer = Writer { dimensions: shape.dimensions }
+  writer.put_geometry(shape.geometry)
+  writer.out
 }
 
-fn put_geometry(edit out: Text, geometry: Geometry, dimensions: Dimensions) {
-  out.add(geometry.kind().keyword)
-  out.add(if dimensions == :xy { " " } else { " {dimensions.label} " })
+fn Writer.put_geometry(edit self, geometry: Geometry) {
+  claim @has_put(old self, geometry)
+
+  @out.add(geometry.kind().keyword)
+  @out.add(if @dimensions == :xy { " " } else { " {@dimensions.label} " })
   match geometry {
-    :point(point) => put_lone_point(edit out, point)
-    :line_string(line) => put_points(edit out, line)
-    :polygon(rings) => put_polygon(edit out, rings)
-    :multi_point(points) => put_list(edit out, points, put_lone_point)
-    :multi_line_string(lines) => put_list(edit out, lines, put_points)
-    :multi_polygon(parts) => put_list(edit out, parts, put_polygon)
-    :collection(members) => put_list(
-      edit out,
-      members,
-      (edit text, member) => put_geometry(edit text, member, dimensions),
-    )
+    :point(point) => @put_lone_point(point)
+    :line_string(line) => @put_points(line)
+    :polygon(rings) => @put_polygon(rings)
+    :multi_point(points) => @put_list(points, Writer.put_lone_point)
+    :multi_line_string(lines) => @put_list(lines, Writer.put_points)
+    :multi_polygon(parts) => @put_list(parts, Writer.put_polygon)
+    :collection(members) => @put_list(members, Writer.put_geometry)
   }
 }
 
-fn put_polygon(edit out: Text, rings: Polygon) { put_list(edit out, rings, put_points) }
+fn Writer.put_polygon(edit self, rings: Polygon) {
+  claim @has_put(old self, rings)
 
-fn put_points(edit out: Text, points: List<Point>) {
-  put_list(edit out, points, (edit text, point) => text.add("{point}"))
+  @put_list(rings, Writer.put_points)
 }
 
-fn put_lone_point(edit out: Text, lone: Point?) {
-  out.add(if lone is some(point) { "({point})" } else { "EMPTY" })
+fn Writer.put_points(edit self, points: List<Point>) {
+  claim @has_put(old self, points)
+
+  @put_list(points, (edit writer, point) => writer.out.add("{point}"))
 }
 
-fn put_list<T>(edit out: Text, items: [T], put_item: fn(edit Text, T)) {
-  if items.is_empty() { return out.add("EMPTY") }
+fn Writer.put_lone_point(edit self, lone: Point?) {
+  claim @has_put<Point?>(old self, lone)
 
-  out.add("(")
+  @out.add(if lone is some(point) { "({point})" } else { "EMPTY" })
+}
+
+fn Writer.put_list<T: Written>(edit self, items: List<T>, put_item: fn(edit Writer, T)) {
+  claim @has_put(old self, items)
+
+  if items.is_empty() { return @out.add("EMPTY") }
+
+  spec texts = items.map(item => text_of(item.tree(@dimensions)))
+  @out.add("(")
   for index, item in items {
-    if index > 0 { out.add(", ") }
-    put_item(edit out, item)
+    invariant @dimensions == old @dimensions and @out == old @out + "(" + joined(texts[..index])
+
+    if index > 0 { @out.add(", ") }
+    put_item(edit self, item)
   }
 
-  out.add(")")
+  @out.add(")")
 }

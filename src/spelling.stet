@@ -1,0 +1,90 @@
+// What `write` has to write, for claims: a geometry's tree, and that tree's standard text.
+
+import type_parts { Optional }
+
+import ./geometry { Geometry }
+import ./points { Coordinate, Dimensions, Point }
+import ./syntax { Node }
+
+// Every keyword is labeled, unless the shape is XY.
+pub spec fn tree_for(geometry: Geometry, dimensions: Dimensions) -> Node {
+  label: Dimensions? = if dimensions == :xy { none } else { dimensions }
+  match geometry {
+    :point(point) => :shape(:point, label, Written.tree(point, dimensions))
+    :line_string(line) => :shape(:line_string, label, line.tree(dimensions))
+    :polygon(rings) => :shape(:polygon, label, rings.tree(dimensions))
+    :multi_point(points) => :shape(:multi_point, label, points.tree(dimensions))
+    :multi_line_string(lines) => :shape(:multi_line_string, label, lines.tree(dimensions))
+    :multi_polygon(parts) => :shape(:multi_polygon, label, parts.tree(dimensions))
+    :collection(members) =>
+      :shape(:collection, label, :list(members.map(member => tree_for(member, dimensions))))
+  }
+}
+
+// What the writer puts in a list.
+pub trait Written {
+  spec tree(self, dimensions: Dimensions) -> Node
+}
+
+pub Point is Written {
+  spec fn tree(self, _dimensions: Dimensions) -> Node { :point(self) }
+}
+
+pub List<T: Written> is Written {
+  spec fn tree(self, dimensions: Dimensions) -> Node { :list(@map(item => item.tree(dimensions))) }
+}
+
+pub Optional<T: Written> is Written {
+  spec fn tree(self, dimensions: Dimensions) -> Node {
+    if self is some(item) { :list([item.tree(dimensions)]) } else { :list([]) }
+  }
+}
+
+pub Geometry is Written {
+  spec fn tree(self, dimensions: Dimensions) -> Node { tree_for(self, dimensions) }
+}
+
+pub spec fn text_of(node: Node) -> [u8] {
+  match node {
+    :point(point) => point_text(point)
+    :list(items) => list_text(items.map(item => text_of(item)))
+    :shape(kind, label, body) => kind.keyword.bytes + label_text(label) + " " + text_of(body)
+  }
+}
+
+pub spec fn label_text(label: Dimensions?) -> [u8] {
+  match label {
+    none | some(:xy) => ""
+    some(:xyz) => " Z"
+    some(:xym) => " M"
+    some(:xyzm) => " ZM"
+  }
+}
+
+pub spec fn list_text(items: [List<u8>]) -> [u8] {
+  if items.is_empty() { "EMPTY" } else { "(" + joined(items) + ")" }
+}
+
+pub spec fn joined(items: [List<u8>]) -> [u8] {
+  last = items.last() else return []
+  if items.size == 1 { last } else { joined(items[..items.size - 1]) + ", " + last }
+}
+
+pub spec fn point_text(point: Point) -> [u8] {
+  number_text(point.x)
+    + " "
+    + number_text(point.y)
+    + optional_text(point.z)
+    + optional_text(point.m)
+}
+
+spec fn optional_text(number: Coordinate?) -> [u8] {
+  if number is some(present) { " " + number_text(present) } else { "" }
+}
+
+// How a number is written is up to std's decimals.
+pub spec fn number_text(number: Coordinate) -> [u8] {
+  opaque
+
+  "{number}"
+}
