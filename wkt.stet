@@ -9,6 +9,7 @@ import decimal
 import ./src/errors
 import ./src/faults
 import ./src/geometry
+import ./src/meaning
 import ./src/points
 import ./src/reader
 import ./src/repairs
@@ -39,6 +40,7 @@ pub data Repaired { shape: Shape, repairs: List<Repair> }
 pub fn parse(text: Str) -> Shape fails Error {
   claim terminates
   claim never panics except ["deep recursion"]
+  claim if succeeds { meaning.spells(text, result.dimensions, result.geometry) }
   claim if reader.read_draft(text) returns read {
     succeeds == shapes.is_valid(read.geometry, read.dimensions, 0)
       and if succeeds {

@@ -3,6 +3,7 @@
 import ./errors { Error, Level }
 import ./geometry { Geometry, Kind, Polygon, max_nesting }
 import ./lexicon
+import ./meaning
 import ./points { Coordinate, Dimensions, Point, from_numbers }
 import ./syntax {
   Found, Header, Item, Items, Node, Numbers, header_at, items_at, labels_agree, labels_in, node_at,
@@ -64,12 +65,7 @@ pub fn read_draft(text: Str) -> Draft fails Error {
     succeeds
   }
 
-  claim if succeeds {
-    syntax.tree_of(text) is some(tree)
-      and syntax.is_geometry(tree, result.geometry)
-      and labels_agree(none, labels_in(tree))
-      and result.dimensions == syntax.dimensions_of(tree)
-  }
+  claim if succeeds { meaning.spells(text, result.dimensions, result.geometry) }
 
   var reader = Reader { tokens: Tokens.new(text) }
   geometry = reader.geometry(none, 0)

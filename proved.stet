@@ -1,0 +1,39 @@
+// What callers can rely on, from a text to its shape and back. These call the real functions.
+
+import ./src/meaning { is_unambiguous, nests_well, spells, valid_is_repairable }
+import ./src/reader { read_draft }
+import ./src/repairs { is_repairable, is_repaired, report_of, reports_due }
+import ./src/syntax { tree_of }
+import ./wkt { Dimensions, Geometry, Shape, parse, parse_repairing }
+
+// Every spelling of a valid shape is accepted, and is read as that shape.
+pub proof fn parse_accepts(text: Str, shape: Shape) {
+  require spells(text, shape.dimensions, shape.geometry)
+  claim parse(text) == shape
+
+  valid_is_repairable(shape.geometry, shape.dimensions, 0)
+  draft_is_read(text, shape.dimensions, shape.geometry)
+}
+
+// So is every spelling of a shape with open rings, if the caller allows repair.
+pub proof fn parse_repairing_accepts(text: Str, dimensions: Dimensions, geometry: Geometry) {
+  require spells(text, dimensions, geometry), is_repairable(geometry, dimensions, 0)
+  claim parse_repairing(text) returns repaired
+    and repaired.shape.dimensions == dimensions
+    and is_repaired(geometry, repaired.shape.geometry)
+    and repaired.repairs.map(report_of) == reports_due(geometry)
+
+  draft_is_read(text, dimensions, geometry)
+}
+
+proof fn draft_is_read(text: Str, dimensions: Dimensions, geometry: Geometry) {
+  require spells(text, dimensions, geometry), is_repairable(geometry, dimensions, 0)
+  claim read_draft(text) returns draft
+    and draft.dimensions == dimensions
+    and draft.geometry == geometry
+
+  if tree_of(text) is some(tree) {
+    nests_well(tree, geometry, dimensions, 0)
+    if read_draft(text) returns draft { is_unambiguous(tree, geometry, draft.geometry) }
+  }
+}

@@ -1,0 +1,51 @@
+// Which shape a text means, for claims.
+
+import ./geometry { Geometry }
+import ./points { Dimensions, Point }
+import ./repairs { is_repairable }
+import ./shapes { is_valid }
+import ./syntax {
+  Item, Node, dimensions_of, is_geometry, is_well_nested, labels_agree, labels_in, tree_of,
+}
+
+// Whether a text spells this geometry, valid or not, with these dimensions.
+pub spec fn spells(text: [u8], dimensions: Dimensions, geometry: Geometry) -> Bool {
+  tree_of(text) is some(tree)
+    and is_geometry(tree, geometry)
+    and labels_agree(none, labels_in(tree))
+    and dimensions == dimensions_of(tree)
+}
+
+// A tree describes at most one geometry.
+pub proof fn is_unambiguous(node: Node, a: Geometry, b: Geometry) {
+  require is_geometry(node, a), is_geometry(node, b)
+  claim a == b
+
+  if node is :shape(_, _, :list(items)) and a is :collection(left) and b is :collection(right) {
+    prove every index in 0..items.size { left[index] == right[index] } by {
+      is_unambiguous(items[index], left[index], right[index])
+    }
+  }
+}
+
+pub proof fn nests_well(node: Node, geometry: Geometry, dimensions: Dimensions, nesting: Int) {
+  require is_geometry(node, geometry), is_repairable(geometry, dimensions, nesting)
+  claim is_well_nested(node, nesting)
+
+  if node is :shape(_, _, :list(items)) and geometry is :collection(members) {
+    prove every index in 0..items.size { is_well_nested(items[index], nesting + 1) } by {
+      nests_well(items[index], members[index], dimensions, nesting + 1)
+    }
+  }
+}
+
+pub proof fn valid_is_repairable(geometry: Geometry, dimensions: Dimensions, nesting: Int) {
+  require is_valid(geometry, dimensions, nesting)
+  claim is_repairable(geometry, dimensions, nesting)
+
+  if geometry is :collection(members) {
+    prove every member in members { is_repairable(member, dimensions, nesting + 1) } by {
+      valid_is_repairable(member, dimensions, nesting + 1)
+    }
+  }
+}
