@@ -3,8 +3,10 @@
 import ./src/meaning { is_unambiguous, nests_well, spells, valid_is_repairable }
 import ./src/reader { read_draft }
 import ./src/repairs { is_repairable, is_repaired, report_of, reports_due }
+import ./src/reading_back { has_kept_points, text_spells }
+import ./src/spelling { tree_for }
 import ./src/syntax { tree_of }
-import ./wkt { Dimensions, Geometry, Shape, parse, parse_repairing }
+import ./wkt { Dimensions, Geometry, Shape, parse, parse_repairing, write }
 
 // Every spelling of a valid shape is accepted, and is read as that shape.
 pub proof fn parse_accepts(text: Str, shape: Shape) {
@@ -24,6 +26,16 @@ pub proof fn parse_repairing_accepts(text: Str, dimensions: Dimensions, geometry
     and repaired.repairs.map(report_of) == reports_due(geometry)
 
   draft_is_read(text, dimensions, geometry)
+}
+
+// Writing a shape and reading it back gives the same shape. That std's decimals read back each of
+// its numbers is only tested.
+pub proof fn reads_back(shape: Shape) {
+  require has_kept_points(tree_for(shape.geometry, shape.dimensions))
+  claim parse(write(shape)) == shape
+
+  text_spells(shape.geometry, shape.dimensions)
+  if write(shape) returns text { parse_accepts(text, shape) }
 }
 
 proof fn draft_is_read(text: Str, dimensions: Dimensions, geometry: Geometry) {
