@@ -155,6 +155,11 @@ test "collections nest 100 deep, and a deeper text doesn't overflow the stack" {
   expect parse(nested(each(101, 100_000))) fails Error { problem: :too_many_collections, .. }
 }
 
+test "the collection that's too deep is named" {
+  expect outcome(nested(101))
+    == "part {List.filled(100, "1").join(".")}: collections are nested more than 100 deep (line 1, column 2001)"
+}
+
 // ## Coordinates
 
 test "no coordinate is rounded" {

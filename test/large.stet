@@ -44,6 +44,15 @@ fn main() {
   digits = "POINT (0.{"123456789".repeat(count)} 1)"
   round_trip("one long number", digits, digits, 0)
 
+  blanks = " ".repeat(count)
+  round_trip(
+    "long blanks",
+    " MULTIPOINT M ( 1 2 3 , EMPTY ) ".replace(" ", blanks),
+    "MULTIPOINT M ((1 2 3), EMPTY)",
+    0,
+  )
+
+  expect_refusal("POINT ({"1 ".repeat(count)})", "point 1: a point has 2 to 4 numbers")
   expect_refusal("LINESTRING ({points}, 1 2 3)", "point {count + 1}: this is XYZ")
   expect_refusal("POINT {"(".repeat(count)}", "point 1: a POINT needs 1 pair")
   expect_refusal("GEOMETRYCOLLECTION (".repeat(count), "part 1.1.1")
