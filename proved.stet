@@ -2,8 +2,8 @@
 
 import ./src/meaning { is_unambiguous, nests_well, spells, valid_is_repairable }
 import ./src/reader { read_draft }
-import ./src/repairs { is_repairable, is_repaired, report_of, reports_due }
 import ./src/reading_back { has_kept_points, text_spells }
+import ./src/repairs { is_repairable, is_repaired, report_of, reports_due }
 import ./src/spelling { tree_for }
 import ./src/syntax { tree_of }
 import ./wkt { Dimensions, Geometry, Shape, parse, parse_repairing, write }

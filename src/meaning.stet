@@ -1,11 +1,11 @@
 // Which shape a text means, for claims.
 
 import ./geometry { Geometry }
-import ./points { Dimensions, Point }
+import ./points { Dimensions }
 import ./repairs { is_repairable }
 import ./shapes { is_valid }
 import ./syntax {
-  Item, Node, dimensions_of, is_geometry, is_well_nested, labels_agree, labels_in, tree_of,
+  Node, dimensions_of, is_geometry, is_well_nested, labels_agree, labels_in, tree_of,
 }
 
 // Whether a text spells this geometry, valid or not, with these dimensions.
@@ -28,6 +28,7 @@ pub proof fn is_unambiguous(node: Node, a: Geometry, b: Geometry) {
   }
 }
 
+// A tree that describes an acceptable geometry is one that the reader accepts.
 pub proof fn nests_well(node: Node, geometry: Geometry, dimensions: Dimensions, nesting: Int) {
   require is_geometry(node, geometry), is_repairable(geometry, dimensions, nesting)
   claim is_well_nested(node, nesting)

@@ -34,6 +34,7 @@ spec fn Reader.is_at<T: Item>(self, label: Dimensions?, nesting: Int) -> Bool {
     and labels_agree(@declared, labels_in(found.node))
 }
 
+// Whether this is what `before` knows of the dimensions, once it has seen these labels and points.
 spec fn Reader.has_noted(self, before: Reader, labels: [Dimensions], points: [Point]) -> Bool {
   labels_agree(before.declared, labels)
     and @declared == (before.declared else labels.first())

@@ -1,19 +1,17 @@
 // Lemmas that the text which `write` has to write spells the shape that it was given.
 
 import ./geometry { Geometry, Kind }
-import ./meaning { spells }
-import ./shapes { is_valid }
 import ./lexicon {
   after_byte, after_word, is_empty_next, is_word_byte, keyword_named, label_named, next_byte,
-  next_word, number_named, trimmed, word_size,
+  next_word, number_named,
 }
+import ./meaning { spells }
 import ./points { Coordinate, Dimensions, Point }
-import ./spelling {
-  joined, label_text, list_text, number_text, Written, point_text, text_of, tree_for,
-}
+import ./shapes { is_valid }
+import ./spelling { joined, label_text, number_text, point_text, text_of, tree_for }
 import ./syntax {
-  Found, Header, Items, Node, Numbers, Item, header_at, is_geometry, labels_in, points_in, items_at,
-  node_at, numbers_at,
+  Found, Header, Items, Node, Numbers, header_at, is_geometry, items_at, labels_in, node_at,
+  numbers_at, points_in,
 }
 
 // Whether std's decimals read this number back from what they print.
@@ -40,7 +38,6 @@ pub proof fn text_spells(geometry: Geometry, dimensions: Dimensions) {
   is_uniformly_writable(tree, dimensions, none)
   uniform_dimensions(tree, dimensions)
   node_reads_back(tree, none, [])
-  prove next_byte([]) is none
 }
 
 // ## From a geometry to its tree
@@ -181,15 +178,6 @@ proof fn joined_from_front(texts: [List<u8>]) {
 proof fn list_starts(list: Node, rest: [u8]) {
   require list is :list(_), ends_item(rest)
   claim label_named(next_word(text_of(list) + rest)) is none
-
-  if list is :list(items) {
-    if items.is_empty() {
-      word_is_next("EMPTY", rest)
-    } else {
-      prove text_of(list) + rest == "(" + (items_text(items) + ")" + rest)
-      mark_is_next('(', items_text(items) + ")" + rest)
-    }
-  }
 }
 
 proof fn header_reads_back(kind: Kind, label: Dimensions?, body: [u8]) {
@@ -200,21 +188,19 @@ proof fn header_reads_back(kind: Kind, label: Dimensions?, body: [u8]) {
   claim not is_empty_next(text) and next_byte(text) != '('
 
   keyword_is_word(kind)
-  prove text == kind.keyword.bytes + (label_text(label) + " " + body)
   word_is_next(kind.keyword.bytes, label_text(label) + " " + body)
   space_is_skipped(body)
   if label is not none {
     name = label_text(label)[1..]
     prove label_named(name) == label
-    prove label_text(label) + " " + body == " " + (name + (" " + body))
     space_is_skipped(name + (" " + body))
     word_is_next(name, " " + body)
   }
 }
 
 proof fn keyword_is_word(kind: Kind) {
-  claim is_word(kind.keyword.bytes) by { cases kind }
-  claim keyword_named(kind.keyword.bytes) == (kind, none) by { cases kind }
+  claim is_word(kind.keyword.bytes)
+  claim keyword_named(kind.keyword.bytes) == (kind, none)
 }
 
 // ## Points
@@ -272,23 +258,16 @@ spec fn is_word(word: [u8]) -> Bool {
 proof fn word_is_next(word: [u8], rest: [u8]) {
   require is_word(word), rest.is_empty() or not is_word_byte(rest[0])
   claim next_word(word + rest) == word and after_word(word + rest) == rest
-
-  prove trimmed(word + rest) == word + rest
-  prove word_size(word + rest) == word.size
 }
 
 proof fn mark_is_next(mark: u8, rest: [u8]) {
   require mark is '(' | ',' | ')'
   claim next_byte([mark] + rest) == mark and after_byte([mark] + rest) == rest
   claim next_word([mark] + rest).is_empty()
-
-  prove trimmed([mark] + rest) == [mark] + rest
 }
 
 proof fn space_is_skipped(text: [u8]) {
   claim next_byte(" " + text) == next_byte(text) and after_byte(" " + text) == after_byte(text)
   claim next_word(" " + text) == next_word(text) and after_word(" " + text) == after_word(text)
   claim header_at(" " + text) == header_at(text)
-
-  prove trimmed(" " + text) == trimmed(text)
 }

@@ -55,12 +55,13 @@ inline fn repair_each<T>(
   spec var by_item: List<List<Report>> = []
   for index in 0..items.size {
     invariant by_item.size == index
+
+    // The reports so far are those of the items so far, each with its item's number.
     invariant repairs.map(report_of) == numbered(level, by_item)
 
     made = repair_item(edit items[index])
     spec reports = made.map(report_of)
     spec earlier = repairs.map(report_of)
-    proof numbered_grows(level, by_item, reports)
     spec by_item = by_item + [reports]
     for at, repair in take made {
       invariant repairs.map(report_of)
@@ -140,11 +141,6 @@ spec fn numbered(level: Level, by_item: [List<Report>]) -> List<Report> {
   last = by_item.last() else return []
   numbered(level, by_item[..by_item.size - 1])
     + last.map(report => within(report, level, by_item.size))
-}
-
-proof fn numbered_grows(level: Level, by_item: [List<Report>], last: List<Report>) {
-  claim numbered(level, by_item + [last])
-    == numbered(level, by_item) + last.map(report => within(report, level, by_item.size + 1))
 }
 
 spec fn within(report: Report, level: Level, number: Int) -> Report {

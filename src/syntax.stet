@@ -3,7 +3,7 @@
 
 import type_parts { Optional }
 
-import ./geometry { Geometry, Kind, Line }
+import ./geometry { Geometry, Kind }
 import ./lexicon {
   after_byte, after_word, is_empty_next, keyword_named, label_named, next_byte, next_word,
   number_named,
@@ -155,7 +155,8 @@ pub List<T: Item> is Item {
   }
 }
 
-// A MULTIPOINT's part.
+// A single point, which may be EMPTY. Only a MULTIPOINT's part can go without its parentheses,
+// since `is_geometry` asks for a list after a keyword.
 pub Optional<T: Item> is Item {
   spec fn depth() -> Int { T.depth() + 1 }
 

@@ -4,9 +4,7 @@ import decimal { Unbounded }
 import scan
 
 import ./errors { Error, Expected, Problem }
-import ./lexicon {
-  trimmed, is_word_byte, word_size, after_byte, after_word, next_byte, next_word, number_named,
-}
+import ./lexicon { after_byte, after_word, next_byte, next_word, number_named, trimmed, word_size }
 import ./points { Coordinate, coordinate_in }
 
 // Keywords and numbers share one set, so that 1-2 or 3x is refused whole and not read as two
@@ -49,8 +47,6 @@ pub fn Tokens.peek_word(self) -> Str {
   var ahead = @input
   ahead.skip_while(blank)
   prove ahead.rest == trimmed(@rest())
-  proof words_agree(ahead.rest)
-  prove next_word(@rest()) == ahead.rest[..ahead.rest.bytes.skip(0, word_bytes)]
   ahead.eat_while(word_bytes)
 }
 
@@ -66,8 +62,6 @@ pub fn Tokens.skip_word(edit self) {
   proof words_agree(@input.rest)
   @input.skip_while(word_bytes)
   prove @input.rest == start[start.skip(0, word_bytes)..]
-  prove @input.rest == start[word_size(start)..]
-  prove next_word(old @rest()) == start[..word_size(start)]
 }
 
 pub fn Tokens.eat(edit self, punctuation: Str) -> Bool {
@@ -132,8 +126,4 @@ fn shortened(word: Str) -> Text {
   if word.size <= max_quoted_bytes { word } else { "{word.first_bytes(max_quoted_bytes)}..." }
 }
 
-proof fn words_agree(text: [u8]) {
-  claim text.skip(0, word_bytes) == word_size(text)
-
-  prove every byte: u8 { word_bytes.has(byte) == is_word_byte(byte) }
-}
+proof fn words_agree(text: [u8]) { claim text.skip(0, word_bytes) == word_size(text) }
