@@ -20,6 +20,7 @@
 
 ## Other rules
 - Keywords and labels can be in any case, and a label can be joined to its keyword, as in `POINTM`.
+- Spaces, tabs, line breaks and form feeds can go between tokens. Any other blank is refused.
 - `()` means the same as `EMPTY`, and a MULTIPOINT's parts don't need their own parentheses.
 - A number may have a sign and an exponent, and may leave out the digits on one side of its point.
   NaN and infinities are refused.
@@ -30,4 +31,6 @@
   first point that differs is the one at fault.
 - A ring can't be `EMPTY`. One with fewer than 3 points is refused as too short, and isn't repaired.
 - A repair repeats the whole first point, including its measure.
-- Only one error is reported. Malformed text comes before any fault in the shape.
+- Only one error is reported. Malformed text comes before any fault in the shape, and otherwise
+  it's the first part or ring at fault. In a line or a ring, a point with other dimensions comes
+  first, and an unclosed ring is called that even if it's also a point short.

@@ -66,21 +66,41 @@ also has the `position` in it. `MULTIPOLYGON((0 0, 4 0, 4 3, 0 0))` gives:
     part 1, ring 1: a MULTIPOLYGON needs 3 pairs of parentheses here, but has 2. Write it like MULTIPOLYGON (((0 0, 4 0, 4 3, 0 0))) (line 1, column 15)
 
 ## What's proved
-- In every `Shape`, however it was made, all the points have the shape's dimensions, and every ring
-  is closed. `Shape.new` checks this on each call. It's proved to accept exactly the geometries that
-  keep the rules above, and to leave them unchanged.
-- Three numbers under the label `M` make a point with a measure and no height. Finding the label
-  that applies to a point is only tested.
-- `parse` returns the geometry that was read, with no repair. A shape from `parse_repairing` differs
-  from what was read only by the first point added to the end of each unclosed ring, and there are
-  as many reports as repairs. The places in those reports are only tested.
-- Both end on every text, and don't panic, given enough memory and stack. That 100 nested
-  collections fit on the stack is only tested.
+The main claims are in [wkt.stet](wkt.stet) and [proved.stet](proved.stet). A text *spells* a shape
+by the grammar in [src/syntax.stet](src/syntax.stet). They all suppose enough memory and stack.
+
+- **Shapes.** In every `Shape`, however it was made, all the points have the shape's dimensions, and
+  every ring is closed. `Shape.new` checks this on each call. It's proved to accept exactly the
+  geometries that keep the rules above, and to leave them unchanged.
+- **Reading.** `parse` accepts exactly the texts that spell a valid shape, and returns that shape.
+  Which words are numbers, and their values, are left to std's decimals and only tested.
+- **Labels.** A point is read under its keyword's label, or else under that of the nearest labeled
+  collection around it. Under `M`, its third number is a measure and it has no height. Labels that
+  disagree are refused, and with no label the first point sets the dimensions.
+- **Repairs.** `parse_repairing` accepts exactly the texts whose only faults, if any, are unclosed
+  rings of 3 or more points. It adds each such ring's first point to its end, and changes nothing
+  else. Each repair has one report, in the order of the text, with its part, ring and point, and
+  the whole point that was added. If `parse` accepts a text, this returns the same shape with no
+  repairs.
+- **Faults in a shape.** When a geometry is refused for mixed dimensions, a short line or ring, or
+  an unclosed ring, the error names the first part, ring and point at fault, and a problem that's
+  really there. That holds for `Shape.new`, and for both ways of parsing once the text has been read
+  to its end. An error that has a `position` is only tested.
+- **Writing.** `write` gives the text in [src/spelling.stet](src/spelling.stet), and `parse` reads
+  that back as an equal shape, provided that std's decimals read back each of its numbers from what
+  they print. That they do is only tested.
+- **No crash or hang.** Both ways of parsing end on every text, and don't panic. `write` ends, and
+  can't panic outside std's printing of a decimal. How long they take is only tested.
 
 ## What's only tested
-- That text is read as the right geometry, with exact coordinates, and that `parse_repairing` accepts
-  all that it should.
-- That writing a shape and reading it back gives an equal shape, on generated shapes of every kind.
-- The places, positions and wording of errors.
-- Large texts. A ring of a million points (32 MB) is read in about half a second, and takes about
+- That a number keeps its exact value when it's read and written, on generated digits with exponents
+  up to the limits.
+- That the grammar is the WKT that people write, on examples and on generated spellings of every
+  kind. No other WKT reader was compared with it.
+- The problem, place and position of an error in malformed text, including wrong nesting, a wrong
+  count of numbers and labels that disagree. Tokens of generated shapes of every kind are damaged,
+  and each error has to name the right place.
+- The wording of errors and reports.
+- That 100 nested collections fit on the stack.
+- Large texts. A ring of a million points (32 MB) is read in under half a second, and takes about
   300 MB.
