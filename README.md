@@ -73,7 +73,7 @@ by the grammar in [src/syntax.stet](src/syntax.stet). They all suppose enough me
   every ring is closed. `Shape.new` checks this on each call. It's proved to accept exactly the
   geometries that keep the rules above, and to leave them unchanged.
 - **Reading.** `parse` accepts exactly the texts that spell a valid shape, and returns that shape.
-  Which words are numbers, and their values, are left to std's decimals and only tested.
+  Which words are numbers in range, and what their values are, is only tested.
 - **Labels.** A point is read under its keyword's label, or else under that of the nearest labeled
   collection around it. Under `M`, its third number is a measure and it has no height. Labels that
   disagree are refused, and with no label the first point sets the dimensions.
