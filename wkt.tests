@@ -279,6 +279,12 @@ test "every wrong depth is counted" {
   expect right_depths.has(depth)
 }
 
+test "the parentheses aren't blamed for a word that only starts like a number" {
+  expect outcome("POINT 3D (1 2 3)") == "expected '(' or EMPTY, but found '3D' (line 1, column 7)"
+  expect outcome("POLYGON((0 0, 4 0, 4 3, 0 0), ...)")
+    == "ring 2: expected '(' or EMPTY, but found '...' (line 1, column 31)"
+}
+
 test "only a collection has keywords inside it" {
   expect outcome("MULTIPOINT(1 2, POINT(3 4))")
     == "part 2, point 1: a MULTIPOINT can't have a keyword inside it."
@@ -316,6 +322,14 @@ test "an error says what was expected, and where" {
     == "point 1: a point has 2 to 4 numbers with spaces between them, but this has 1 (line 1, column 7)"
   expect outcome("MULTIPOINT((1 2, 3 4))")
     == "part 1, point 2: a second point isn't allowed inside a single point's parentheses (line 1, column 16)"
+}
+
+test "a comma after a single point isn't taken for a second point" {
+  expect outcome("GEOMETRYCOLLECTION(POINT(1 2, LINESTRING(0 0, 1 1))")
+    == "part 1, point 1: expected ')', but found ',' (line 1, column 29)"
+  expect outcome("MULTIPOINT((1 2, (3 4))")
+    == "part 1, point 1: expected ')', but found ',' (line 1, column 16)"
+  expect outcome("POINT(1 2,)") == "point 1: expected ')', but found ',' (line 1, column 10)"
 }
 
 test "the lines of a MULTILINESTRING are parts, and not rings" {
