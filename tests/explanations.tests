@@ -31,7 +31,7 @@ fn expect_true_error(tokens: [Text]) {
 
 fn is_true(problem: Problem, before: [Text], after: [Text]) -> Bool {
   match problem {
-    :unexpected(_, found) => found == after.first()
+    :unexpected(_, found) => found == after.first().map(quoted)
     :out_of_range(word) =>
       word == after[0] and Unbounded.read(word) is some(number) and Coordinate.of(number) is none
     :wrong_count(count, label) => count == run_size(after, is_number)
@@ -50,6 +50,11 @@ fn is_true(problem: Problem, before: [Text], after: [Text]) -> Bool {
     // No generated shape is that deep, and a fault in a line or a ring has no position.
     :too_many_collections | :short_line(_) | :short_ring(_) | :unclosed_ring(_, _) => false
   }
+}
+
+// An error quotes only the start of a long word.
+fn quoted(token: Text) -> Text {
+  if token.size > 40 { "{token.first_bytes(40)}..." } else { token }
 }
 
 fn is_number(token: Text) -> Bool { Unbounded.read(token) is not none }
