@@ -219,7 +219,7 @@ fn Reader.lone_point(edit self, scope: Scope) -> Point? fails Error {
 
   if not @open_list(scope) { return none }
   point = @point(scope.inner()) catch error { fail error.inside(:point, 0) }
-  if @tokens.peek() == ',' { fail @tokens.error(:extra_point).inside(:point, 1) }
+  if is_at_another_point(@tokens) { fail @tokens.error(:extra_point).inside(:point, 1) }
   if not @tokens.eat(")") { fail @tokens.unexpected(:closing).inside(:point, 0) }
   point
 }
@@ -235,7 +235,7 @@ fn Reader.point(edit self, scope: Scope) -> Point fails Error {
   }
 
   if @tokens.peek() == '(' { fail too_deep(@tokens, scope) }
-  if not @tokens.is_at_number() { reject_keyword(@tokens, scope) }
+  if not @tokens.may_be_at_number() { reject_keyword(@tokens, scope) }
 
   start = @tokens
   var numbers: List<Coordinate> = [@tokens.coordinate()]
@@ -308,6 +308,12 @@ fn Reader.open_list(edit self, scope: Scope) -> Bool fails Error {
   if @tokens.is_at_number() { fail @tokens.error(:wrong_depth(scope.kind, scope.depth)) }
   reject_keyword(@tokens, scope)
   fail @tokens.unexpected(:opening)
+}
+
+// A comma with no number after it is a stray one, or follows a parenthesis that was left out.
+fn is_at_another_point(tokens: Tokens) -> Bool {
+  var ahead = tokens
+  ahead.eat(",") and ahead.is_at_number()
 }
 
 // Counts the parentheses that open where a point should be.

@@ -50,8 +50,11 @@ pub fn Tokens.peek_word(self) -> Str {
   ahead.eat_while(word_bytes)
 }
 
-// Whether the next token starts as a number would.
-pub fn Tokens.is_at_number(self) -> Bool { @peek() is some('0'..='9' | '+' | '-' | '.') }
+// A quick test, which a word such as 3D passes too. It's not enough to explain an error by.
+pub fn Tokens.may_be_at_number(self) -> Bool { @peek() is some('0'..='9' | '+' | '-' | '.') }
+
+// Whether the next token is a number, in range or not.
+pub fn Tokens.is_at_number(self) -> Bool { Unbounded.read(@peek_word()) is not none }
 
 pub fn Tokens.skip_word(edit self) {
   claim @rest() == after_word(old @rest())
@@ -92,7 +95,7 @@ pub fn Tokens.coordinate(edit self) -> Coordinate fails Error {
 
   word = @peek_word()
   coordinate = coordinate_in(word) else {
-    if Unbounded.read(word) is none { fail @unexpected(:number) }
+    if not @is_at_number() { fail @unexpected(:number) }
     fail @error(:out_of_range(shortened(word)))
   }
 
