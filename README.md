@@ -84,11 +84,12 @@ by the grammar in [src/syntax.stet](src/syntax.stet). They all suppose enough me
   repairs.
 - **Faults in a shape.** When a geometry is refused for mixed dimensions, a short line or ring, or
   an unclosed ring, the error names the first part, ring and point at fault, and a problem that's
-  really there. That holds for `Shape.new`, and for both ways of parsing once the text has been read
-  to its end. An error that has a `position` is only tested.
+  really there. That holds for `Shape.new`, and for both ways of parsing unless the text is
+  malformed, which is reported first. A labeled point with too many or too few numbers counts as
+  malformed.
 - **Writing.** `write` gives the text in [src/spelling.stet](src/spelling.stet), and `parse` reads
-  that back as an equal shape, provided that std's decimals read back each of its numbers from what
-  they print. That they do is only tested.
+  that back as an equal shape, provided that each number is read back as the one that was written.
+  That it is, and so that no coordinate changes, is only tested.
 - **No crash or hang.** Both ways of parsing end on every text, and don't panic. `write` ends, and
   can't panic outside std's printing of a decimal. How long they take is only tested.
 
@@ -99,8 +100,9 @@ by the grammar in [src/syntax.stet](src/syntax.stet). They all suppose enough me
   kind. No other WKT reader was compared with it.
 - The problem, place and position of an error in malformed text, including wrong nesting, a wrong
   count of numbers and labels that disagree. Tokens of generated shapes of every kind are damaged,
-  and each error has to name the right place.
+  and each error has to name the right place, and a problem that's really there.
 - The wording of errors and reports.
 - That 100 nested collections fit on the stack.
 - Large texts. A ring of a million points (32 MB) is read in under half a second, and takes about
-  300 MB.
+  300 MB. Short numbers cost more for their size, so a text can take over 100 times its size in
+  memory. Limit the size of any text that comes from a stranger.

@@ -28,8 +28,8 @@ pub proof fn parse_repairing_accepts(text: Str, dimensions: Dimensions, geometry
   draft_is_read(text, dimensions, geometry)
 }
 
-// Writing a shape and reading it back gives the same shape. That std's decimals read back each of
-// its numbers is only tested.
+// Writing a shape and reading it back gives the same shape. That `coordinate_in` reads back each
+// of its numbers is only tested.
 pub proof fn reads_back(shape: Shape) {
   require has_kept_points(tree_for(shape.geometry, shape.dimensions))
   claim parse(write(shape)) == shape

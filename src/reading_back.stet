@@ -14,7 +14,7 @@ import ./syntax {
   numbers_at, points_in,
 }
 
-// Whether std's decimals read this number back from what they print.
+// Whether `coordinate_in` reads this number back from what std's decimals print.
 pub spec fn is_kept(number: Coordinate) -> Bool { number_named(number_text(number)) == number }
 
 pub spec fn has_kept_numbers(point: Point) -> Bool {
