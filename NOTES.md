@@ -8,6 +8,19 @@
   shape is refused for mixing dimensions. A label on the collection itself does apply to them all.
 - **Is a coordinate its value or its spelling?** We say its value: `1.50` is written back as `1.5`,
   and `-0` as `0`.
+- **Which measure should a repair add?** We repeat the first point's, so a ring whose measures run
+  0, 4, 7 is closed with 0. Repeating the last measure would keep them from going backward.
+- **If only the first point is odd, which is at fault?** We say the second. With its first comma
+  lost, `LINESTRING (0 0 1 1, 2 2, 3 3)` is taken for XYZM and refused at point 2. We could go by
+  what most points have.
+- **Should an empty ring be accepted?** We say no, so `POLYGON ((0 0, 4 0, 4 3, 0 0), EMPTY)` is
+  refused, even with repair. An empty line or part is accepted.
+- **Should a collection's own extra or missing parentheses be explained as wrong nesting?** We only
+  say what was expected, so `GEOMETRYCOLLECTION ((POINT (1 2)))` gives "expected a keyword …, but
+  found '('". The other kinds get a count of parentheses and an example.
+- **Will strangers' texts be repaired?** We suppose that the caller limits their size. Each report
+  lists all its parts, so 250,000 open rings (4 MB) take 3.5 s and 500 MB inside 100 collections,
+  and 0.2 s and 270 MB outside any. A limit on repairs, or a lower one on nesting, would bound that.
 
 ## Rules that must always hold
 1. All the points in a shape have the same dimensions.
@@ -31,6 +44,8 @@
   first point that differs is the one at fault.
 - A ring can't be `EMPTY`. One with fewer than 3 points is refused as too short, and isn't repaired.
 - A repair repeats the whole first point, including its measure.
+- An error's line and column are counted from 1. A line ends at LF or CR LF, and not at a lone CR.
+- An error quotes at most 40 bytes of a word, but gives an unclosed ring's two ends in full.
 - Only one error is reported. Malformed text comes before any fault in the shape, and otherwise
   it's the first part or ring at fault. In a line or a ring, a point with other dimensions comes
   first, and an unclosed ring is called that even if it's also a point short.
