@@ -1,51 +1,79 @@
 # Notes
 
 ## Open questions
-- **Does a ring's measure have to end as it began?** We say no: a ring is closed when its x, y and
-  height match, since a measure such as the distance along the boundary grows all the way around.
-- **Does a label on one member of a collection apply to the members beside it?** We say no. In
-  `GEOMETRYCOLLECTION (POINT M (1 2 3), POINT (4 5 6))` the 6 would be a height on its own, so the
-  shape is refused for mixing dimensions. A label on the collection itself does apply to them all.
-- **Is a coordinate its value or its spelling?** We say its value: `1.50` is written back as `1.5`,
-  and `-0` as `0`.
-- **Which measure should a repair add?** We repeat the first point's, so a ring whose measures run
-  0, 4, 7 is closed with 0. Repeating the last measure would keep them from going backward.
-- **If only the first point is odd, which is at fault?** We say the second. With its first comma
-  lost, `LINESTRING (0 0 1 1, 2 2, 3 3)` is taken for XYZM and refused at point 2. We could go by
-  what most points have.
-- **Should an empty ring be accepted?** We say no, so `POLYGON ((0 0, 4 0, 4 3, 0 0), EMPTY)` is
-  refused, even with repair. An empty line or part is accepted.
-- **Should a collection's own extra or missing parentheses be explained as wrong nesting?** We only
-  say what was expected, so `GEOMETRYCOLLECTION ((POINT (1 2)))` gives "expected a keyword …, but
-  found '('". The other kinds get a count of parentheses and an example.
-- **Will strangers' texts be repaired?** We suppose that the caller limits their size. Each report
-  lists all its parts, so 250,000 open rings (4 MB) take 3.5 s and 500 MB inside 100 collections,
-  and 0.2 s and 270 MB outside any. A limit on repairs, or a lower one on nesting, would bound that.
+- **Is a CURVEPOLYGON's ring of one point a short line or a short ring?** We say a short ring, as in
+  a POLYGON, so `CURVEPOLYGON ((0 0))` is told that it needs 4 points. So is a ring that's `EMPTY`,
+  whatever its keyword, though 3 would do once it had an arc. A piece of one point is a short line.
 
 ## Rules that must always hold
 1. All the points in a shape have the same dimensions.
 2. A number that's labeled as a measure never becomes a height.
 3. I never get a ring that isn't closed. It's refused, unless I allowed repair.
-4. A repair only adds a ring's first point to its end, and I'm told about each one.
+4. A repair only adds a ring's first point to its end, by a new straight piece if the ring ends in an
+   arc, and I'm told about each one.
 5. No coordinate is rounded, and writing a shape and reading it back changes none.
-6. An error names the part, ring and point at fault.
+6. An error names the part, ring, piece and point at fault.
 7. No text crashes or hangs my program.
+8. I never get a curve with a gap between its pieces, however it was made.
+9. Reading, repair and writing never bend an arc, straighten it, or turn a line into one.
 
 ## Other rules
+### Text
 - Keywords and labels can be in any case, and a label can be joined to its keyword, as in `POINTM`.
 - Spaces, tabs, line breaks and form feeds can go between tokens. Any other blank is refused.
 - `()` means the same as `EMPTY`, and a MULTIPOINT's parts don't need their own parentheses.
 - A number may have a sign and an exponent, and may leave out the digits on one side of its point.
   NaN and infinities are refused.
+- A coordinate is its value and not its spelling: `1.50` is written back as `1.5`, and `-0` as `0`.
 - A very large or small coordinate is written with an exponent, as in `1e21`.
+- A line or a polygon in a COMPOUNDCURVE, CURVEPOLYGON, MULTICURVE or MULTISURFACE means the same
+  with or without its keyword, and is written without it. Only those four and collections have
+  keywords inside them.
+- Every keyword is written with the shape's label. A shape keeps its kind and its pieces, even if it
+  has no arc.
+
+### Dimensions
+- Any keyword may have a label. It reaches inward and never sideways, and all must agree. So in
+  `GEOMETRYCOLLECTION (POINT M (1 2 3), POINT (4 5 6))` the 6 is a height, and the shape is refused.
 - An empty member without a label fits a shape of any dimensions. A shape with no points and no
   labels is XY.
 - If a shape has a label anywhere, that sets its dimensions. Otherwise its first point does, and the
-  first point that differs is the one at fault.
-- A ring can't be `EMPTY`. One with fewer than 3 points is refused as too short, and isn't repaired.
-- A repair repeats the whole first point, including its measure.
+  first point that differs is the one at fault, even if it's the first that's the odd one out.
+
+### Curves and rings
+- A CIRCULARSTRING has an odd number of points, at least 3. Nothing checks whether an arc's three
+  points lie in a straight line.
+- A COMPOUNDCURVE's pieces are lines and CIRCULARSTRINGs. Each starts at the x, y and height where
+  the one before ended. The measures there may differ, as they may at the two ends of a ring.
+- A CURVEPOLYGON's rings and a MULTICURVE's parts are lines, CIRCULARSTRINGs and COMPOUNDCURVEs. A
+  MULTISURFACE's parts are polygons and CURVEPOLYGONs.
+- A ring without an arc needs 4 points, counting each joint once. With an arc, 3 will do.
+- Any shape or part can be `EMPTY`. A ring or a piece can't, even with repair.
+- Only GEOMETRYCOLLECTION counts toward the limit on nesting.
+
+### Repair
+- A ring with fewer than 3 points is refused as too short, and isn't repaired. Nor is a gap between
+  pieces, or a wrong count of points.
+- A repair repeats the whole first point, so a ring whose measures run 0, 4, 7 is closed with 0.
+- A ring that ends in a line gets its first point added to that line. One that ends in an arc gets a
+  new straight piece, from its whole last point to its first, and a lone CIRCULARSTRING becomes a
+  COMPOUNDCURVE for this. The one report gives the first point, and its place in the repaired shape.
+- There's no limit on the number of repairs. The caller limits the size of a stranger's text.
+
+### Errors
+- An error's place is in the text as given, even with repair. Points are counted within their piece.
 - An error's line and column are counted from 1. A line ends at LF or CR LF, and not at a lone CR.
-- An error quotes at most 40 bytes of a word, but gives an unclosed ring's two ends in full.
-- Only one error is reported. Malformed text comes before any fault in the shape, and otherwise
-  it's the first part or ring at fault. In a line or a ring, a point with other dimensions comes
-  first, and an unclosed ring is called that even if it's also a point short.
+- An error quotes at most 40 bytes of a word, but gives the two ends of an unclosed ring or of a gap
+  in full.
+- A gap is blamed on the later piece's first point, a wrong count on the whole line or
+  CIRCULARSTRING, and an unclosed ring on its last point.
+- Only one error is reported. Malformed text comes before any fault in the shape, and otherwise it's
+  the first part, ring or piece at fault. In a line or a piece, a point with other dimensions comes
+  first, then the count, and then a gap before the piece. A ring's own faults come after those, and
+  an unclosed ring is called that even if it's also a point short.
+- Too many or too few parentheses around points get a count and an example, for the innermost
+  keyword around them. A collection's own only get what was expected, as in "expected a keyword …,
+  but found '('".
+- Anything else where a piece, or a ring or part of a curved kind, should be is refused with a list
+  of what's allowed there. A keyword inside a line or a polygon that has none of its own is refused
+  as it is in a LINESTRING or a POLYGON.
