@@ -23,6 +23,7 @@ pub type Kind = geometry.Kind
 pub type Polygon = geometry.Polygon
 pub type Ring = geometry.Ring
 pub type Line = geometry.Line
+pub type Arcs = geometry.Arcs
 pub type Point = points.Point
 pub type Coordinate = points.Coordinate
 pub type Dimensions = points.Dimensions

@@ -70,6 +70,7 @@ const bodies: List<(Kind, Text)> = [
   (:multi_point, "(#, #)"),
   (:multi_line_string, "((#, #))"),
   (:multi_polygon, "(((#, #, #, #)))"),
+  (:circular_string, "(#, #, #)"),
 ]
 
 test "a label reaches the points of every kind, from its keyword or from a collection" {
@@ -267,6 +268,7 @@ test "every wrong depth is counted" {
     ("MULTIPOINT", "1 2", [1, 2]),
     ("MULTILINESTRING", "0 0, 1 1", [2, 2]),
     ("MULTIPOLYGON", "0 0, 4 0, 4 3, 0 0", [3, 3]),
+    ("CIRCULARSTRING", "0 0, 2 2, 4 0", [1, 1]),
   )
   depth = each(0..6)
   text = "{keyword} {"(".repeat(depth)}{points}{")".repeat(depth)}"

@@ -21,6 +21,7 @@ fn describe(geometry: Geometry) -> Text {
     :multi_line_string(parts) => "{parts.size} lines"
     :multi_polygon(parts) => "{parts.size} plots"
     :collection(members) => members.map(describe).join(" and ")
+    :circular_string(points) => (points.size / 2).with_noun("arc", "arcs")
   }
 }
 

@@ -2,7 +2,7 @@
 
 import scan
 
-import ./geometry { Kind, max_nesting, min_line_points, min_ring_points }
+import ./geometry { Kind, max_nesting, min_arc_points, min_line_points, min_ring_points }
 import ./points { Dimensions, Point, max_digits }
 
 pub data Error {
@@ -26,6 +26,7 @@ pub type Problem =
   | short_ring(Size)
   | unclosed_ring(Point, Point)  // Its first point and its last.
   | too_many_collections
+  | wrong_arc_count(Size)  // How many points a CIRCULARSTRING has.
 
 pub table Expected | description: Str {
   keyword          | "a keyword such as POINT, LINESTRING or POLYGON"
@@ -101,6 +102,8 @@ Problem is Shown {
       :short_ring(count) => "a ring needs at least {min_ring_points} points, but this has {count}"
       :unclosed_ring(first, last) => "the ring starts at ({first}), but ends at ({last})"
       :too_many_collections => "collections are nested more than {max_nesting} deep"
+      :wrong_arc_count(count) => "a CIRCULARSTRING needs an odd number of points,"
+        + " at least {min_arc_points}, but this has {count}"
     }
   }
 }

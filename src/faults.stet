@@ -29,6 +29,7 @@ pub spec fn is_first_in(
     :collection(members) => part_index(error, members.size) is some(index)
       and is_first_in(members[index], dimensions, nesting + 1, without_part(error))
       and every member in members[..index] { is_valid(member, dimensions, nesting + 1) }
+    :circular_string(arcs) => is_in_arcs(arcs, dimensions, error)
   }
 }
 
@@ -57,6 +58,14 @@ pub spec fn is_in_ring(ring: [Point], dimensions: Dimensions, error: Error) -> B
 pub spec fn is_in_line(line: [Point], dimensions: Dimensions, error: Error) -> Bool {
   if not all_have(line, dimensions) { return is_odd_point(line, dimensions, error) }
   line.size == 1 and error == Error { problem: :short_line(1) }
+}
+
+pub spec fn is_in_arcs(arcs: [Point], dimensions: Dimensions, error: Error) -> Bool {
+  if not all_have(arcs, dimensions) { return is_odd_point(arcs, dimensions, error) }
+  error.problem is :wrong_arc_count(count)
+    and count == arcs.size
+    and (count == 1 or (count > 0 and count % 2 == 0))
+    and names_point(error, none)
 }
 
 pub spec fn is_in_lone_point(lone: Point?, dimensions: Dimensions, error: Error) -> Bool {

@@ -1,4 +1,4 @@
-// The seven kinds of shape, as plain lists of points that haven't been checked.
+// The kinds of shape, as plain lists of points that haven't been checked.
 
 import ./points { Point }
 
@@ -10,6 +10,9 @@ pub type Ring = List<Point>
 // The outline, and then any holes.
 pub type Polygon = List<Ring>
 
+// An arc is a start, a point along it, and an end, which starts any next arc.
+pub type Arcs = List<Point>
+
 // EMPTY is an empty list, or none for a point.
 pub type Geometry =
   | point(Point?)
@@ -19,6 +22,7 @@ pub type Geometry =
   | multi_line_string(List<Line>)
   | multi_polygon(List<Polygon>)
   | collection(List<Geometry>)
+  | circular_string(Arcs)
 
 // Which case a Geometry is, and how it's written. `depth` is how many pairs of parentheses go
 // around its points, or a collection's members.
@@ -30,6 +34,7 @@ pub table Kind      | keyword: Str         | depth: Int | example: Str {
   multi_line_string | "MULTILINESTRING"    | 2          | "((0 0, 4 0), (0 3, 4 3))"
   multi_polygon     | "MULTIPOLYGON"       | 3          | "(((0 0, 4 0, 4 3, 0 0)))"
   collection        | "GEOMETRYCOLLECTION" | 1          | "(POINT (1 2), LINESTRING (0 0, 4 3))"
+  circular_string   | "CIRCULARSTRING"     | 1          | "(0 0, 2 2, 4 0)"
 }
 
 pub fn Geometry.kind(self) -> Kind {
@@ -41,6 +46,7 @@ pub fn Geometry.kind(self) -> Kind {
     :multi_line_string(_) => :multi_line_string
     :multi_polygon(_) => :multi_polygon
     :collection(_) => :collection
+    :circular_string(_) => :circular_string
   }
 }
 
@@ -49,6 +55,7 @@ pub fn Geometry.kind(self) -> Kind {
 pub const max_nesting = 100
 
 pub const min_line_points = 2
+pub const min_arc_points = 3
 
 // A triangle's corners, and the first of them again.
 pub const min_ring_points = 4

@@ -85,6 +85,7 @@ pub spec fn keyword_named(word: [u8]) -> (Kind, Dimensions?)? {
     else keyword_if(word, "MULTILINESTRING", :multi_line_string)
     else keyword_if(word, "MULTIPOLYGON", :multi_polygon)
     else keyword_if(word, "GEOMETRYCOLLECTION", :collection)
+    else keyword_if(word, "CIRCULARSTRING", :circular_string)
 }
 
 spec fn keyword_if(word: [u8], keyword: [u8], kind: Kind) -> (Kind, Dimensions?)? {

@@ -105,6 +105,7 @@ fn Reader.geometry(edit self, outer_label: Dimensions?, nesting: Size) -> Geomet
         @list(inside, :part, (edit reader, inner) => reader.geometry(inner.label, inner.nesting))
       )
     }
+    :circular_string => :circular_string(@points(scope))
   }
 }
 

@@ -23,7 +23,11 @@ pub fn close_rings(edit geometry: Geometry) -> List<Repair> {
     :multi_polygon(parts) => repair_each(edit parts, :part, close_polygon)
     // allow(deep-input): the geometry comes from the reader, which limits its nesting.
     :collection(members) => repair_each(edit members, :part, close_rings)
-    :point(_) | :line_string(_) | :multi_point(_) | :multi_line_string(_) => []
+    :point(_)
+      | :line_string(_)
+      | :multi_point(_)
+      | :multi_line_string(_)
+      | :circular_string(_) => []
   }
 }
 

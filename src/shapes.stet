@@ -2,7 +2,9 @@
 
 import ./errors { Error, Level }
 import ./faults
-import ./geometry { Geometry, max_nesting, min_line_points, min_ring_points, needs_closing }
+import ./geometry {
+  Geometry, max_nesting, min_arc_points, min_line_points, min_ring_points, needs_closing,
+}
 import ./points { Dimensions, Point }
 
 // The dimensions are kept beside the geometry because an empty shape has them too.
@@ -38,6 +40,7 @@ fn check_geometry(geometry: Geometry, dimensions: Dimensions, nesting: Size) fai
       if nesting >= max_nesting { fail Error { problem: :too_many_collections } }
       check_each(members, :part, member => check_geometry(member, dimensions, nesting + 1))
     }
+    :circular_string(arcs) => check_arcs(arcs, dimensions)
   }
 }
 
@@ -67,6 +70,17 @@ fn check_line(line: [Point], dimensions: Dimensions) fails Error {
 
   check_points(line, dimensions)
   if 0 < line.size < min_line_points { fail Error { problem: :short_line(line.size) } }
+}
+
+fn check_arcs(arcs: [Point], dimensions: Dimensions) fails Error {
+  claim succeeds == is_arcs(arcs, dimensions)
+  claim if fails error { faults.is_in_arcs(arcs, dimensions, error) }
+
+  if arcs.is_empty() { return }
+  check_points(arcs, dimensions)
+  if arcs.size < min_arc_points or arcs.size % 2 == 0 {
+    fail Error { problem: :wrong_arc_count(arcs.size) }
+  }
 }
 
 fn check_lone_point(lone: Point?, dimensions: Dimensions) fails Error {
@@ -107,6 +121,7 @@ pub spec fn is_valid(geometry: Geometry, dimensions: Dimensions, nesting: Int) -
     :multi_polygon(parts) => every rings in parts { is_polygon(rings, dimensions) }
     :collection(members) => nesting < 100
       and every member in members { is_valid(member, dimensions, nesting + 1) }
+    :circular_string(arcs) => is_arcs(arcs, dimensions)
   }
 }
 
@@ -120,6 +135,10 @@ pub spec fn is_ring(ring: [Point], dimensions: Dimensions) -> Bool {
 
 pub spec fn is_line(line: [Point], dimensions: Dimensions) -> Bool {
   line.size != 1 and all_have(line, dimensions)
+}
+
+pub spec fn is_arcs(arcs: [Point], dimensions: Dimensions) -> Bool {
+  (arcs.is_empty() or (arcs.size >= 3 and arcs.size % 2 == 1)) and all_have(arcs, dimensions)
 }
 
 pub spec fn is_lone_point(lone: Point?, dimensions: Dimensions) -> Bool {

@@ -18,6 +18,7 @@ pub spec fn tree_for(geometry: Geometry, dimensions: Dimensions) -> Node {
     :multi_polygon(parts) => :shape(:multi_polygon, label, parts.tree(dimensions))
     :collection(members) =>
       :shape(:collection, label, :list(members.map(member => tree_for(member, dimensions))))
+    :circular_string(arcs) => :shape(:circular_string, label, arcs.tree(dimensions))
   }
 }
 

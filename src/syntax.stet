@@ -108,6 +108,7 @@ pub spec fn is_geometry(node: Node, geometry: Geometry) -> Bool {
     :collection(members) => kind == :collection
       and items.size == members.size
       and every index in 0..members.size { is_geometry(items[index], members[index]) }
+    :circular_string(arcs) => kind == :circular_string and arcs.is_described_by(body)
   }
 }
 
@@ -117,7 +118,7 @@ pub spec fn is_well_nested(node: Node, nesting: Int) -> Bool {
   :list(items) = body else return false
   match kind {
     :point => Optional<Point>.fits(body, nesting)
-    :line_string => List<Point>.fits(body, nesting)
+    :line_string | :circular_string => List<Point>.fits(body, nesting)
     :polygon | :multi_line_string => List<List<Point>>.fits(body, nesting)
     :multi_point => List<Optional<Point>>.fits(body, nesting)
     :multi_polygon => List<List<List<Point>>>.fits(body, nesting)

@@ -33,6 +33,7 @@ fn Writer.put_geometry(edit self, geometry: Geometry) {
     :multi_line_string(lines) => @put_list(lines, Writer.put_points)
     :multi_polygon(parts) => @put_list(parts, Writer.put_polygon)
     :collection(members) => @put_list(members, Writer.put_geometry)
+    :circular_string(arcs) => @put_points(arcs)
   }
 }
 

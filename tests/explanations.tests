@@ -49,6 +49,7 @@ fn is_true(problem: Problem, before: [Text], after: [Text]) -> Bool {
 
     // No generated shape is that deep, and a fault in a line or a ring has no position.
     :too_many_collections | :short_line(_) | :short_ring(_) | :unclosed_ring(_, _) => false
+    :wrong_arc_count(_) => false
   }
 }
 

@@ -11,6 +11,8 @@ pub type Exponent = near(i8) | far(i32)
 pub data Spot { x: Number, y: Number, z: Number, m: Number }
 pub data Path { first: Spot, second: Spot, rest: List<Spot> }
 pub data Loop { start: Spot, path: Path }
+pub data Arc { along: Spot, end: Spot }
+pub data Bend { first: Arc, rest: List<Arc> }  // Arcs, without the point that they start from.
 
 pub type Sketch =
   | point(Spot?)
@@ -20,6 +22,7 @@ pub type Sketch =
   | multi_line_string(List<Path?>)
   | multi_polygon(List<List<Loop>>)
   | collection(List<Sketch>)
+  | circular_string((Spot, Bend)?)
 
 fn Number.coordinate(self) -> Coordinate {
   exponent = match @exponent {
@@ -49,6 +52,15 @@ pub fn polygon_of(loops: [Loop], dimensions: Dimensions) -> List<List<Point>> {
   })
 }
 
+fn Bend.spots(self) -> List<Spot> {
+  ([@first] + @rest).flat_map(arc => [arc.along, arc.end].list())
+}
+
+fn arcs_of(sketch: (Spot, Bend)?, dimensions: Dimensions) -> List<Point> {
+  (start, bend) = sketch else return []
+  ([start] + bend.spots()).map(spot => spot.point(dimensions))
+}
+
 pub fn geometry_of(sketch: Sketch, dimensions: Dimensions) -> Geometry {
   match sketch {
     :point(spot) => :point(spot?.point(dimensions))
@@ -58,5 +70,6 @@ pub fn geometry_of(sketch: Sketch, dimensions: Dimensions) -> Geometry {
     :multi_line_string(paths) => :multi_line_string(paths.map(path => line_of(path, dimensions)))
     :multi_polygon(parts) => :multi_polygon(parts.map(loops => polygon_of(loops, dimensions)))
     :collection(members) => :collection(members.map(member => geometry_of(member, dimensions)))
+    :circular_string(arcs) => :circular_string(arcs_of(arcs, dimensions))
   }
 }

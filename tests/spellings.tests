@@ -56,6 +56,7 @@ fn Speller.geometry(edit self, geometry: Geometry, place: Place, is_under_label:
     :collection(members) => @parts(members.size, place, (edit speller, index, part) => {
       speller.geometry(members[index], part, is_under_label or is_labeled)
     })
+    :circular_string(arcs) => @points(arcs, place)
   }
 }
 
