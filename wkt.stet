@@ -24,6 +24,7 @@ pub type Polygon = geometry.Polygon
 pub type Ring = geometry.Ring
 pub type Line = geometry.Line
 pub type Arcs = geometry.Arcs
+pub type Piece = geometry.Piece
 pub type Point = points.Point
 pub type Coordinate = points.Coordinate
 pub type Dimensions = points.Dimensions

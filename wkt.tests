@@ -71,6 +71,7 @@ const bodies: List<(Kind, Text)> = [
   (:multi_line_string, "((#, #))"),
   (:multi_polygon, "(((#, #, #, #)))"),
   (:circular_string, "(#, #, #)"),
+  (:compound_curve, "((#, #), CIRCULARSTRING (#, #, #), LINESTRING (#, #))"),
 ]
 
 test "a label reaches the points of every kind, from its keyword or from a collection" {
@@ -269,6 +270,7 @@ test "every wrong depth is counted" {
     ("MULTILINESTRING", "0 0, 1 1", [2, 2]),
     ("MULTIPOLYGON", "0 0, 4 0, 4 3, 0 0", [3, 3]),
     ("CIRCULARSTRING", "0 0, 2 2, 4 0", [1, 1]),
+    ("COMPOUNDCURVE", "0 0, 1 1", [2, 2]),
   )
   depth = each(0..6)
   text = "{keyword} {"(".repeat(depth)}{points}{")".repeat(depth)}"
@@ -287,7 +289,7 @@ test "the parentheses aren't blamed for a word that only starts like a number" {
     == "ring 2: expected '(' or EMPTY, but found '...' (line 1, column 31)"
 }
 
-test "only a collection has keywords inside it" {
+test "a MULTIPOINT or a MULTIPOLYGON has no keywords inside it, and a collection needs them" {
   expect outcome("MULTIPOINT(1 2, POINT(3 4))")
     == "part 2, point 1: a MULTIPOINT can't have a keyword inside it."
       + " Write it like MULTIPOINT ((0 0), (4 3)) (line 1, column 17)"

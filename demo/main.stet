@@ -22,6 +22,7 @@ fn describe(geometry: Geometry) -> Text {
     :multi_polygon(parts) => "{parts.size} plots"
     :collection(members) => members.map(describe).join(" and ")
     :circular_string(points) => (points.size / 2).with_noun("arc", "arcs")
+    :compound_curve(pieces) => "a curve of {pieces.size.with_noun("piece", "pieces")}"
   }
 }
 

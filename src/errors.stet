@@ -27,6 +27,7 @@ pub type Problem =
   | unclosed_ring(Point, Point)  // Its first point and its last.
   | too_many_collections
   | wrong_arc_count(Size)  // How many points a CIRCULARSTRING has.
+  | gap(Point, Point)      // Where one piece ends, and where the next starts.
 
 pub table Expected | description: Str {
   keyword          | "a keyword such as POINT, LINESTRING or POLYGON"
@@ -35,25 +36,28 @@ pub table Expected | description: Str {
   separator        | "',' or ')'"
   closing          | "')'"
   end              | "the end of the text"
+  piece            | "a piece, which may be a line or a CIRCULARSTRING"
 }
 
-// A part, a ring or a point of a shape. Each is counted from 1, and ring 1 is the outline.
+// A part, a ring, a piece or a point of a shape. Each is counted from 1, and ring 1 is the outline.
 pub data Place {
   // A part is a member of a collection or of a MULTI shape. They can nest, so [2, 1] is the first
   // part of the second.
   parts: List<Int> = [],
   ring: Int? = none,
+  piece: Int? = none,  // A piece of a COMPOUNDCURVE. Its points are counted within it.
   point: Int? = none,
 }
 
 // What the items of a list are.
-internal type Level = part | ring | point
+internal type Level = part | ring | piece | point
 
 // Turns a place in an item into the same place in the list that has it at `index`.
 internal fn Place.inside(take self, level: Level, index: Size) -> Place {
   match level {
     :part => Place { ..self, parts: [index + 1] + @parts }
     :ring => Place { ..self, ring: index + 1 }
+    :piece => Place { ..self, piece: index + 1 }
     :point => Place { ..self, point: index + 1 }
   }
 }
@@ -75,6 +79,7 @@ Place is Shown {
     var names = List<Text>()
     if not @parts.is_empty() { names.push("part {@parts.map(part => "{part}").join(".")}") }
     if @ring is some(ring) { names.push("ring {ring}") }
+    if @piece is some(piece) { names.push("piece {piece}") }
     if @point is some(point) { names.push("point {point}") }
     names.join(", ")
   }
@@ -104,6 +109,7 @@ Problem is Shown {
       :too_many_collections => "collections are nested more than {max_nesting} deep"
       :wrong_arc_count(count) => "a CIRCULARSTRING needs an odd number of points,"
         + " at least {min_arc_points}, but this has {count}"
+      :gap(end, start) => "the piece before ends at ({end}), but this one starts at ({start})"
     }
   }
 }

@@ -2,9 +2,12 @@
 // into the geometry, and asks that its problem is really there and that all before it is valid.
 
 import ./errors { Error, Place }
-import ./geometry { Geometry, Ring }
+import ./geometry { Geometry, Piece, Ring }
 import ./points { Dimensions, Point }
-import ./shapes { all_have, is_line, is_lone_point, is_polygon, is_ring, is_same_spot, is_valid }
+import ./shapes {
+  all_have, is_compound, is_line, is_lone_point, is_piece, is_polygon, is_ring, is_same_spot,
+  is_valid, points_of,
+}
 
 pub spec fn is_first_in(
   geometry: Geometry,
@@ -30,6 +33,7 @@ pub spec fn is_first_in(
       and is_first_in(members[index], dimensions, nesting + 1, without_part(error))
       and every member in members[..index] { is_valid(member, dimensions, nesting + 1) }
     :circular_string(arcs) => is_in_arcs(arcs, dimensions, error)
+    :compound_curve(pieces) => is_in_compound(pieces, dimensions, error)
   }
 }
 
@@ -53,6 +57,34 @@ pub spec fn is_in_ring(ring: [Point], dimensions: Dimensions, error: Error) -> B
     and count == ring.size
     and count < 4
     and names_point(error, none)
+}
+
+pub spec fn is_in_compound(pieces: [Piece], dimensions: Dimensions, error: Error) -> Bool {
+  index = index_of(error.place.piece, pieces.size) else return false
+  inside = Error { ..error, place: Place { ..error.place, piece: none } }
+  is_compound(pieces[..index], dimensions)
+    and if is_piece(pieces[index], dimensions) {
+      index > 0 and is_gap(pieces[index - 1], pieces[index], inside)
+    } else {
+      is_in_piece(pieces[index], dimensions, inside)
+    }
+}
+
+spec fn is_gap(before: Piece, after: Piece, error: Error) -> Bool {
+  error.problem is :gap(end, start)
+    and points_of(before).last() == end
+    and points_of(after).first() == start
+    and not is_same_spot(end, start)
+    and names_point(error, 1)
+}
+
+pub spec fn is_in_piece(piece: Piece, dimensions: Dimensions, error: Error) -> Bool {
+  match piece {
+    :line_string([]) => error == Error { problem: :short_line(0) }
+    :circular_string([]) => error == Error { problem: :wrong_arc_count(0) }
+    :line_string(line) => is_in_line(line, dimensions, error)
+    :circular_string(arcs) => is_in_arcs(arcs, dimensions, error)
+  }
 }
 
 pub spec fn is_in_line(line: [Point], dimensions: Dimensions, error: Error) -> Bool {
@@ -81,10 +113,11 @@ pub spec fn is_odd_point(points: [Point], dimensions: Dimensions, error: Error) 
     and all_have(points[..index], dimensions)
 }
 
-// Whether the error has this point, and no part, ring or position that hasn't been accounted for.
+// Whether the error has this point, and no other place or position that hasn't been accounted for.
 spec fn names_point(error: Error, point: Int?) -> Bool {
   error.place.point == point
     and error.place.ring is none
+    and error.place.piece is none
     and error.place.parts.is_empty()
     and error.position is none
 }

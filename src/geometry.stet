@@ -13,6 +13,9 @@ pub type Polygon = List<Ring>
 // An arc is a start, a point along it, and an end, which starts any next arc.
 pub type Arcs = List<Point>
 
+// A stretch of a compound curve, which starts where the one before it ended.
+pub type Piece = line_string(Line) | circular_string(Arcs)
+
 // EMPTY is an empty list, or none for a point.
 pub type Geometry =
   | point(Point?)
@@ -23,9 +26,10 @@ pub type Geometry =
   | multi_polygon(List<Polygon>)
   | collection(List<Geometry>)
   | circular_string(Arcs)
+  | compound_curve(List<Piece>)
 
 // Which case a Geometry is, and how it's written. `depth` is how many pairs of parentheses go
-// around its points, or a collection's members.
+// around its points, or a collection's members. A member with a keyword counts its own.
 pub table Kind      | keyword: Str         | depth: Int | example: Str {
   point             | "POINT"              | 1          | "(1 2)"
   line_string       | "LINESTRING"         | 1          | "(0 0, 4 3)"
@@ -35,6 +39,7 @@ pub table Kind      | keyword: Str         | depth: Int | example: Str {
   multi_polygon     | "MULTIPOLYGON"       | 3          | "(((0 0, 4 0, 4 3, 0 0)))"
   collection        | "GEOMETRYCOLLECTION" | 1          | "(POINT (1 2), LINESTRING (0 0, 4 3))"
   circular_string   | "CIRCULARSTRING"     | 1          | "(0 0, 2 2, 4 0)"
+  compound_curve    | "COMPOUNDCURVE"      | 2          | "((0 0, 2 0), CIRCULARSTRING (2 0, 3 1, 4 0))"
 }
 
 pub fn Geometry.kind(self) -> Kind {
@@ -47,6 +52,13 @@ pub fn Geometry.kind(self) -> Kind {
     :multi_polygon(_) => :multi_polygon
     :collection(_) => :collection
     :circular_string(_) => :circular_string
+    :compound_curve(_) => :compound_curve
+  }
+}
+
+pub fn Piece.points(self) -> [Point] {
+  match self {
+    :line_string(points) | :circular_string(points) => points
   }
 }
 
@@ -60,11 +72,13 @@ pub const min_arc_points = 3
 // A triangle's corners, and the first of them again.
 pub const min_ring_points = 4
 
-// Whether a ring doesn't end where it starts, and has enough points that closing it would help. The
-// measure may differ at the two ends, since it often grows along the way.
+// Whether a ring doesn't end where it starts, and has enough points that closing it would help.
 pub fn needs_closing(ring: [Point]) -> Bool {
-  if ring.size + 1 < min_ring_points { return false }
-  first = ring[0]
-  last = ring[ring.size - 1]
-  first.x != last.x or first.y != last.y or first.z != last.z
+  ring.size + 1 >= min_ring_points and not meets(ring[ring.size - 1], ring[0])
+}
+
+// Whether a path that ends at one point can go on from the other. The measures may differ, since
+// they often grow along the way.
+pub fn meets(end: Point, start: Point) -> Bool {
+  end.x == start.x and end.y == start.y and end.z == start.z
 }

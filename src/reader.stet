@@ -1,7 +1,7 @@
 // Reads text into a geometry, by recursive descent. The rules of a shape are left to `Shape.new`.
 
 import ./errors { Error, Level }
-import ./geometry { Geometry, Kind, Polygon, max_nesting }
+import ./geometry { Geometry, Kind, Piece, Polygon, max_nesting }
 import ./lexicon
 import ./meaning
 import ./points { Coordinate, Dimensions, Point, from_numbers }
@@ -42,8 +42,8 @@ spec fn Reader.has_noted(self, before: Reader, labels: [Dimensions], points: [Po
 }
 
 // What's known about the lists that follow a keyword. The label is the keyword's own, or else that
-// of a collection around it. A label never spreads sideways, since it would then turn the heights
-// of the members after it into measures.
+// of the nearest one around it. A label never spreads sideways, since it would then turn the
+// heights of the members after it into measures.
 data Scope {
   kind: Kind,
   label: Dimensions?,
@@ -86,9 +86,8 @@ fn Reader.geometry(edit self, outer_label: Dimensions?, nesting: Size) -> Geomet
   }
 
   start = @tokens
-  (kind, label) = @header()
-  scope = Scope { kind, label: label else outer_label, nesting }
-  match kind {
+  scope = @enter(outer_label, nesting)
+  match scope.kind {
     :point => :point(@lone_point(scope))
     :line_string => :line_string(@points(scope))
     :polygon => :polygon(@polygon(scope))
@@ -106,7 +105,14 @@ fn Reader.geometry(edit self, outer_label: Dimensions?, nesting: Size) -> Geomet
       )
     }
     :circular_string => :circular_string(@points(scope))
+    :compound_curve => :compound_curve(@pieces(scope))
   }
+}
+
+// Reads a keyword, and returns the scope of the lists after it.
+fn Reader.enter(edit self, outer_label: Dimensions?, nesting: Size) -> Scope fails Error {
+  (kind, label) = @header()
+  Scope { kind, label: label else outer_label, nesting }
 }
 
 // Reads a keyword and any label, which may be joined to it, as in POINTM.
@@ -133,6 +139,8 @@ fn Reader.header(edit self) -> (Kind, Dimensions?) fails Error {
   (kind, label)
 }
 
+fn next_kind(tokens: Tokens) -> Kind? { split_keyword(tokens.peek_word()).map(((kind, _)) => kind) }
+
 fn split_keyword(word: Str) -> (Kind, Dimensions?)? {
   claim result == lexicon.keyword_named(word)
 
@@ -157,6 +165,37 @@ fn label_named(word: Str) -> Dimensions? {
 
   if word.is_empty() { return none }
   Dimensions.all.first_where(dimensions => word.equals_no_case_ascii(dimensions.label))
+}
+
+fn Reader.pieces(edit self, scope: Scope) -> List<Piece> fails Error {
+  proved require scope.depth + 2 == scope.kind.depth
+  claim @tokens.remaining() <= old @tokens.remaining()
+  claim if (old self).is_at<List<Piece>>(scope.label, scope.nesting) { succeeds }
+  claim if succeeds {
+    node_at(old @rest(), scope.label) is some(found)
+      and @has_read(old self, found)
+      and Item.is_described_by(result, found.node)
+  }
+
+  @list(scope, :piece, (edit reader, inner) => reader.piece(inner))
+}
+
+fn Reader.piece(edit self, scope: Scope) -> Piece fails Error {
+  proved require scope.depth + 1 == scope.kind.depth
+  claim @tokens.remaining() <= old @tokens.remaining()
+  claim if (old self).is_at<Piece>(scope.label, scope.nesting) { succeeds }
+  claim if succeeds {
+    node_at(old @rest(), scope.label) is some(found)
+      and @has_read(old self, found)
+      and Item.is_described_by(result, found.node)
+  }
+
+  match next_kind(@tokens) {
+    none if is_at_bare_member(@tokens) => :line_string(@points(scope))
+    some(:line_string) => :line_string(@points(@enter(scope.label, scope.nesting)))
+    some(:circular_string) => :circular_string(@points(@enter(scope.label, scope.nesting)))
+    else => fail @tokens.unexpected(:piece)
+  }
 }
 
 fn Reader.polygon(edit self, scope: Scope) -> Polygon fails Error {
@@ -311,6 +350,11 @@ fn Reader.open_list(edit self, scope: Scope) -> Bool fails Error {
   fail @tokens.unexpected(:opening)
 }
 
+// A number counts too, so that the parentheses that it lacks are explained.
+fn is_at_bare_member(tokens: Tokens) -> Bool {
+  tokens.peek() == '(' or tokens.peek_word().equals_no_case_ascii("EMPTY") or tokens.is_at_number()
+}
+
 // A comma with no number after it is a stray one, or follows a parenthesis that was left out.
 fn is_at_another_point(tokens: Tokens) -> Bool {
   var ahead = tokens
@@ -333,7 +377,13 @@ fn too_deep(tokens: Tokens, scope: Scope) -> Error {
 
 // Explains a shape that's written like a collection, as in MULTIPOINT (POINT (1 2)).
 fn reject_keyword(tokens: Tokens, scope: Scope) fails Error {
-  if scope.depth > 0 and split_keyword(tokens.peek_word()) is not none {
-    fail tokens.error(:misplaced_keyword(scope.kind))
+  if scope.depth > 0 and next_kind(tokens) is not none {
+    fail tokens.error(:misplaced_keyword(innermost_kind(scope.kind)))
   }
+}
+
+// Some kinds do have keywords inside them, but not inside a member that has none of its own.
+table innermost_kind(kind: Kind) -> Kind {
+  :compound_curve => :line_string
+  else            => kind
 }

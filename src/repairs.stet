@@ -27,7 +27,8 @@ pub fn close_rings(edit geometry: Geometry) -> List<Repair> {
       | :line_string(_)
       | :multi_point(_)
       | :multi_line_string(_)
-      | :circular_string(_) => []
+      | :circular_string(_)
+      | :compound_curve(_) => []
   }
 }
 
@@ -114,11 +115,17 @@ pub spec fn open_ring_count(geometry: Geometry) -> Int {
 
 // All that a Repair says. A proof's numbers and lists have no limits, so it needs a type of its
 // own.
-pub spec data Report { parts: List<Int>, ring: Int?, point: Int?, added: Point }
+pub spec data Report { parts: List<Int>, ring: Int?, piece: Int?, point: Int?, added: Point }
 
 pub spec fn report_of(repair: Repair) -> Report {
   place = repair.place
-  Report { parts: place.parts, ring: place.ring, point: place.point, added: repair.added }
+  Report {
+    parts: place.parts,
+    ring: place.ring,
+    piece: place.piece,
+    point: place.point,
+    added: repair.added,
+  }
 }
 
 // One report for each open ring, in the order of the text.
@@ -137,7 +144,7 @@ spec fn polygon_reports(rings: [Ring]) -> List<Report> {
 
 spec fn ring_reports(ring: [Point]) -> List<Report> {
   if not is_open(ring) { return [] }
-  [Report { parts: [], ring: none, point: ring.size + 1, added: ring[0] }]
+  [Report { parts: [], ring: none, piece: none, point: ring.size + 1, added: ring[0] }]
 }
 
 // Joins the reports of a list's items, and gives each the number of its item, counted from 1.
@@ -151,6 +158,7 @@ spec fn within(report: Report, level: Level, number: Int) -> Report {
   match level {
     :part => Report { ..report, parts: [number] + report.parts }
     :ring => Report { ..report, ring: number }
+    :piece => Report { ..report, piece: number }
     :point => Report { ..report, point: number }
   }
 }

@@ -3,7 +3,8 @@
 import ./errors { Error, Level }
 import ./faults
 import ./geometry {
-  Geometry, max_nesting, min_arc_points, min_line_points, min_ring_points, needs_closing,
+  Geometry, Piece, max_nesting, meets, min_arc_points, min_line_points, min_ring_points,
+  needs_closing,
 }
 import ./points { Dimensions, Point }
 
@@ -11,7 +12,7 @@ import ./points { Dimensions, Point }
 pub type Shape { pub readonly dimensions: Dimensions, pub readonly geometry: Geometry }
   claim is_valid(@geometry, @dimensions, 0)
 
-// Checks a geometry, and fails at the first point, line or ring that breaks a rule.
+// Checks a geometry, and fails at the first point, line, piece or ring that breaks a rule.
 pub fn Shape.new(dimensions: Dimensions, take geometry: Geometry) -> Shape fails Error {
   claim succeeds == is_valid(old geometry, dimensions, 0)
   claim if succeeds {
@@ -41,6 +42,7 @@ fn check_geometry(geometry: Geometry, dimensions: Dimensions, nesting: Size) fai
       check_each(members, :part, member => check_geometry(member, dimensions, nesting + 1))
     }
     :circular_string(arcs) => check_arcs(arcs, dimensions)
+    :compound_curve(pieces) => check_pieces(pieces, dimensions)
   }
 }
 
@@ -62,6 +64,43 @@ fn check_ring(ring: [Point], dimensions: Dimensions) fails Error {
   }
 
   if ring.size < min_ring_points { fail Error { problem: :short_ring(ring.size) } }
+}
+
+fn check_pieces(pieces: [Piece], dimensions: Dimensions) fails Error {
+  claim succeeds == is_compound(pieces, dimensions)
+  claim if fails error { faults.is_in_compound(pieces, dimensions, error) }
+
+  for index, piece in pieces {
+    invariant is_compound(pieces[..index], dimensions)
+
+    {
+      check_piece(piece, dimensions)
+      if index > 0 { check_joint(pieces[index - 1].points(), piece.points()) }
+    } catch error {
+      fail error.inside(:piece, index)
+    }
+  }
+}
+
+fn check_piece(piece: Piece, dimensions: Dimensions) fails Error {
+  claim succeeds == is_piece(piece, dimensions)
+  claim if fails error { faults.is_in_piece(piece, dimensions, error) }
+
+  match piece {
+    :line_string([]) => fail Error { problem: :short_line(0) }
+    :circular_string([]) => fail Error { problem: :wrong_arc_count(0) }
+    :line_string(line) => check_line(line, dimensions)
+    :circular_string(arcs) => check_arcs(arcs, dimensions)
+  }
+}
+
+fn check_joint(before: [Point], after: [Point]) fails Error {
+  proved require before.size > 0, after.size > 0
+
+  end = before[before.size - 1]
+  if not meets(end, after[0]) {
+    fail Error { problem: :gap(end, after[0]) }.inside(:point, 0)
+  }
 }
 
 fn check_line(line: [Point], dimensions: Dimensions) fails Error {
@@ -122,6 +161,7 @@ pub spec fn is_valid(geometry: Geometry, dimensions: Dimensions, nesting: Int) -
     :collection(members) => nesting < 100
       and every member in members { is_valid(member, dimensions, nesting + 1) }
     :circular_string(arcs) => is_arcs(arcs, dimensions)
+    :compound_curve(pieces) => is_compound(pieces, dimensions)
   }
 }
 
@@ -131,6 +171,31 @@ pub spec fn is_polygon(rings: [List<Point>], dimensions: Dimensions) -> Bool {
 
 pub spec fn is_ring(ring: [Point], dimensions: Dimensions) -> Bool {
   ring.size >= 4 and is_same_spot(ring[0], ring[ring.size - 1]) and all_have(ring, dimensions)
+}
+
+pub spec fn is_compound(pieces: [Piece], dimensions: Dimensions) -> Bool {
+  (every piece in pieces { is_piece(piece, dimensions) })
+    and every index in 1..pieces.size { is_joined(pieces[index - 1], pieces[index]) }
+}
+
+pub spec fn is_piece(piece: Piece, dimensions: Dimensions) -> Bool {
+  match piece {
+    :line_string(line) => line.size > 0 and is_line(line, dimensions)
+    :circular_string(arcs) => arcs.size > 0 and is_arcs(arcs, dimensions)
+  }
+}
+
+pub spec fn is_joined(before: Piece, after: Piece) -> Bool {
+  points_of(before).last() is some(end)
+    and points_of(after).first() is some(start)
+    and is_same_spot(end, start)
+}
+
+pub spec fn points_of(piece: Piece) -> [Point] {
+  match piece {
+    :line_string(line) => line
+    :circular_string(arcs) => arcs
+  }
 }
 
 pub spec fn is_line(line: [Point], dimensions: Dimensions) -> Bool {

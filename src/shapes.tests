@@ -22,7 +22,7 @@ test "an unclosed ring is refused at its last point" {
   geometry = Geometry.collection([:point(none), :multi_polygon([[triangle(), open_triangle()]])])
   expect Shape.new(:xy, geometry) fails Error {
     problem: :unclosed_ring(xy(0, 0), xy(4, 3)),
-    place: Place { parts: [2, 1], ring: 2, point: 3 },
+    place: Place { parts: [2, 1], ring: 2, piece: none, point: 3 },
     position: none,
   }
 

@@ -2,13 +2,17 @@
 
 import type_parts { Optional }
 
-import ./geometry { Geometry }
+import ./geometry { Geometry, Piece }
 import ./points { Coordinate, Dimensions, Point }
 import ./syntax { Node }
 
 // Every keyword is labeled, unless the shape is XY.
+spec fn label_for(dimensions: Dimensions) -> Dimensions? {
+  if dimensions == :xy { none } else { dimensions }
+}
+
 pub spec fn tree_for(geometry: Geometry, dimensions: Dimensions) -> Node {
-  label: Dimensions? = if dimensions == :xy { none } else { dimensions }
+  label = label_for(dimensions)
   match geometry {
     :point(point) => :shape(:point, label, Written.tree(point, dimensions))
     :line_string(line) => :shape(:line_string, label, line.tree(dimensions))
@@ -19,6 +23,7 @@ pub spec fn tree_for(geometry: Geometry, dimensions: Dimensions) -> Node {
     :collection(members) =>
       :shape(:collection, label, :list(members.map(member => tree_for(member, dimensions))))
     :circular_string(arcs) => :shape(:circular_string, label, arcs.tree(dimensions))
+    :compound_curve(pieces) => :shape(:compound_curve, label, pieces.tree(dimensions))
   }
 }
 
@@ -38,6 +43,17 @@ pub List<T: Written> is Written {
 pub Optional<T: Written> is Written {
   spec fn tree(self, dimensions: Dimensions) -> Node {
     if self is some(item) { :list([item.tree(dimensions)]) } else { :list([]) }
+  }
+}
+
+// Outside a collection, a member that's a line or a polygon has no keyword.
+pub Piece is Written {
+  spec fn tree(self, dimensions: Dimensions) -> Node {
+    match self {
+      :line_string(line) => line.tree(dimensions)
+      :circular_string(arcs) =>
+        :shape(:circular_string, label_for(dimensions), arcs.tree(dimensions))
+    }
   }
 }
 

@@ -3,7 +3,7 @@
 
 import type_parts { Optional }
 
-import ./geometry { Geometry, Kind }
+import ./geometry { Geometry, Kind, Piece }
 import ./lexicon {
   after_byte, after_word, is_empty_next, keyword_named, label_named, next_byte, next_word,
   number_named,
@@ -109,6 +109,7 @@ pub spec fn is_geometry(node: Node, geometry: Geometry) -> Bool {
       and items.size == members.size
       and every index in 0..members.size { is_geometry(items[index], members[index]) }
     :circular_string(arcs) => kind == :circular_string and arcs.is_described_by(body)
+    :compound_curve(pieces) => kind == :compound_curve and pieces.is_described_by(body)
   }
 }
 
@@ -123,6 +124,7 @@ pub spec fn is_well_nested(node: Node, nesting: Int) -> Bool {
     :multi_point => List<Optional<Point>>.fits(body, nesting)
     :multi_polygon => List<List<List<Point>>>.fits(body, nesting)
     :collection => nesting < 100 and every item in items { is_well_nested(item, nesting + 1) }
+    :compound_curve => List<Piece>.fits(body, nesting)
   }
 }
 
@@ -169,6 +171,28 @@ pub Optional<T: Item> is Item {
   spec fn fits(node: Node, nesting: Int) -> Bool {
     node == :list([]) or T.fits(if node is :list([only]) { only } else { node }, nesting)
   }
+}
+
+pub Piece is Item {
+  spec fn depth() -> Int { 1 }
+
+  spec fn is_described_by(self, node: Node) -> Bool {
+    (kind, body) = member(node, :line_string)
+    match self {
+      :line_string(line) => kind == :line_string and line.is_described_by(body)
+      :circular_string(arcs) => kind == :circular_string and arcs.is_described_by(body)
+    }
+  }
+
+  spec fn fits(node: Node, nesting: Int) -> Bool {
+    (kind, body) = member(node, :line_string)
+    kind is :line_string | :circular_string and List<Point>.fits(body, nesting)
+  }
+}
+
+// A member's kind, and what follows its keyword. It's of the kind `bare` if it has no keyword.
+spec fn member(node: Node, bare: Kind) -> (Kind, Node) {
+  if node is :shape(kind, _, body) { (kind, body) } else { (bare, node) }
 }
 
 pub Geometry is Item {

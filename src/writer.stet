@@ -1,6 +1,6 @@
 // Writes a shape as text.
 
-import ./geometry { Geometry, Polygon }
+import ./geometry { Geometry, Kind, Piece, Polygon }
 import ./points { Dimensions, Point }
 import ./shapes { Shape }
 import ./spelling { Written, joined, text_of, tree_for }
@@ -23,8 +23,7 @@ pub fn write(shape: Shape) -> Text {
 fn Writer.put_geometry(edit self, geometry: Geometry) {
   claim @has_put(old self, geometry)
 
-  @out.add(geometry.kind().keyword)
-  @out.add(if @dimensions == :xy { " " } else { " {@dimensions.label} " })
+  @put_keyword(geometry.kind())
   match geometry {
     :point(point) => @put_lone_point(point)
     :line_string(line) => @put_points(line)
@@ -34,7 +33,20 @@ fn Writer.put_geometry(edit self, geometry: Geometry) {
     :multi_polygon(parts) => @put_list(parts, Writer.put_polygon)
     :collection(members) => @put_list(members, Writer.put_geometry)
     :circular_string(arcs) => @put_points(arcs)
+    :compound_curve(pieces) => @put_list(pieces, Writer.put_piece)
   }
+}
+
+fn Writer.put_keyword(edit self, kind: Kind) {
+  @out.add(kind.keyword)
+  @out.add(if @dimensions == :xy { " " } else { " {@dimensions.label} " })
+}
+
+fn Writer.put_piece(edit self, piece: Piece) {
+  claim @has_put(old self, piece)
+
+  if piece is :circular_string(_) { @put_keyword(:circular_string) }
+  @put_points(piece.points())
 }
 
 fn Writer.put_polygon(edit self, rings: Polygon) {

@@ -42,3 +42,72 @@ test "a CIRCULARSTRING has an odd number of points, at least 3" {
 test "a point with other dimensions comes before the count of points" {
   expect refusal("CIRCULARSTRING (0 0, 1 1 1)") == "point 2: this is XYZ, but the shape is XY"
 }
+
+// ## COMPOUNDCURVE
+
+test "pieces keep their kinds, and a line's keyword is optional" {
+  line = each("(2 0, 5 0)", "LINESTRING (2 0, 5 0)")
+  expect parse("COMPOUNDCURVE (CIRCULARSTRING (0 0, 1 1, 2 0), {line})").geometry
+    == :compound_curve([
+      :circular_string([xy(0, 0), xy(1, 1), xy(2, 0)]),
+      :line_string([xy(2, 0), xy(5, 0)]),
+    ])
+}
+
+test "pieces aren't merged, even with no arc among them" {
+  text = each("COMPOUNDCURVE ((0 0, 1 1))", "COMPOUNDCURVE ((0 0, 1 1), (1 1, 2 2, 3 3))")
+  expect outcome(text) == text
+}
+
+test "the measures at a joint may differ, but the heights may not" {
+  pieces = "(circularstring(0 0 0,1 1 1.50,2 0 3),linestring(2 0 9,5 0 12))"
+  expect parse("compoundcurvem{pieces}").dimensions == :xym
+  expect outcome("compoundcurvem{pieces}")
+    == "COMPOUNDCURVE M (CIRCULARSTRING M (0 0 0, 1 1 1.5, 2 0 3), (2 0 9, 5 0 12))"
+  expect refusal("compoundcurvez{pieces}")
+    == "piece 2, point 1: the piece before ends at (2 0 3), but this one starts at (2 0 9)"
+}
+
+test "a piece's label doesn't reach the next, and has to agree with the others" {
+  expect refusal("COMPOUNDCURVE (CIRCULARSTRING M (0 0 0, 1 1 1, 2 0 2), (2 0 2, 3 0 3))")
+    == "piece 2, point 1: this is XYZ, but the shape is XYM"
+  expect refusal("COMPOUNDCURVE Z (LINESTRING M (0 0 0, 1 1 1))")
+    == "piece 1: this is XYM, but the shape is XYZ (line 1, column 18)"
+}
+
+test "a piece can't be empty" {
+  expect refusal("COMPOUNDCURVE ((0 0, 1 1), {each("EMPTY", "()", "LINESTRING EMPTY")})")
+    == "piece 2: a line needs at least 2 points, but this has 0"
+  expect refusal("COMPOUNDCURVE (CIRCULARSTRING EMPTY, (0 0, 1 1))")
+    == "piece 1: a CIRCULARSTRING needs an odd number of points, at least 3, but this has 0"
+}
+
+test "faults are found piece by piece: dimensions, then the count, then a gap" {
+  (piece, message_start) = each(
+    ("CIRCULARSTRING (5 5, 6 6 6)", "piece 2, point 2: this is XYZ"),
+    ("CIRCULARSTRING (5 5, 6 6)", "piece 2: a CIRCULARSTRING needs"),
+    ("(5 5)", "piece 2: a line needs"),
+    ("(5 5, 6 6)", "piece 2, point 1: the piece before ends at (1 1)"),
+  )
+  expect refusal("COMPOUNDCURVE ((0 0, 1 1), {piece}, (9 9 9))").starts_with(message_start)
+}
+
+test "any other piece is told what's allowed" {
+  word = each("POINT", "POLYGON", "COMPOUNDCURVE", "GEOMETRYCOLLECTION", "CLOTHOID", "M")
+  expect refusal("COMPOUNDCURVE ({word} (1 2))")
+    == "piece 1: expected a piece, which may be a line or a CIRCULARSTRING,"
+      + " but found '{word}' (line 1, column 16)"
+}
+
+test "a piece's parentheses are counted from its own keyword, if it has one" {
+  expect refusal("COMPOUNDCURVE (CIRCULARSTRING ((0 0, 1 1, 2 0)))")
+    == "piece 1, point 1: a CIRCULARSTRING needs 1 pair of parentheses here, but has 2."
+      + " Write it like CIRCULARSTRING (0 0, 2 2, 4 0) (line 1, column 32)"
+  expect refusal("COMPOUNDCURVE (CIRCULARSTRING (0 0, 1 1, 2 0), 2 0, 3 0)")
+    .starts_with("piece 2: a COMPOUNDCURVE needs 2 pairs of parentheses here, but has 1.")
+}
+
+test "a line has no keywords inside it, with or without its own" {
+  expect refusal("COMPOUNDCURVE ({each("", "LINESTRING")} (0 0, CIRCULARSTRING (0 0, 1 1, 2 0)))")
+    .starts_with("piece 1, point 2: a LINESTRING can't have a keyword inside it.")
+}

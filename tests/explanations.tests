@@ -10,7 +10,7 @@ import ./sketches { Sketch, geometry_of }
 // What can be put into a text: each sort of token, and words that only start like one.
 const strays: List<Text> = [
   "(", ")", ",", "7", "-.5", "1e99999999999999999999", "EMPTY", "POINT", "MULTIPOLYGON", "Z", "M",
-  "3D", "-", "+x", "...", "POINTS", "?",
+  "3D", "-", "+x", "...", "POINTS", "?", "LINESTRING", "CIRCULARSTRING",
 ]
 
 fn tokens_of(shape: Shape) -> List<Text> {
@@ -36,20 +36,19 @@ fn is_true(problem: Problem, before: [Text], after: [Text]) -> Bool {
       word == after[0] and Unbounded.read(word) is some(number) and Coordinate.of(number) is none
     :wrong_count(count, label) => count == run_size(after, is_number)
       and if label is some(declared) { count != declared.count } else { count < 2 or count > 4 }
-    :wrong_depth(kind, depth) => kind == last_kind(before)
+    :wrong_depth(kind, depth) => kind == open_kind(before)
       and depth != kind.depth
       and (after[0] == "(" or is_number(after[0]))
       and depth == open_since_keyword(before) + run_size(after, token => token == "(")
-    :misplaced_keyword(kind) => kind == last_kind(before)
-      and open_since_keyword(before) > 0
-      and kind_named(after[0]) is not none
+    :misplaced_keyword(kind) =>
+      kind == kind_without_keywords(before) and kind_named(after[0]) is not none
     :extra_point => after[0] == "," and run_size(after[1..], is_number) > 0
     :mixed_dimensions(shape, odd) =>
       shape != odd and before.has(shape.label) and after[1] == odd.label
 
     // No generated shape is that deep, and a fault in a line or a ring has no position.
     :too_many_collections | :short_line(_) | :short_ring(_) | :unclosed_ring(_, _) => false
-    :wrong_arc_count(_) => false
+    :wrong_arc_count(_) | :gap(_, _) => false
   }
 }
 
@@ -62,15 +61,42 @@ fn is_number(token: Text) -> Bool { Unbounded.read(token) is not none }
 
 fn kind_named(token: Text) -> Kind? { Kind.all.first_where(kind => kind.keyword == token) }
 
-fn last_kind(tokens: [Text]) -> Kind? { tokens.filter_map(kind_named).last() }
+// Finds the innermost keyword whose shape hasn't ended.
+fn open_keyword(tokens: [Text]) -> Size {
+  var open = List<Size>()
+  for at, token in tokens {
+    if kind_named(token) is not none { open.push(at) }
+    if token is ")" | "EMPTY"
+        and open.last() is some(start)
+        and open_count(tokens[start..=at]) == 0 {
+      _ = open.pop()
+    }
+  }
+
+  open.last() else panic("no keyword")
+}
+
+fn open_kind(tokens: [Text]) -> Kind? { kind_named(tokens[open_keyword(tokens)]) }
+
+// The shape that the tokens end inside, if it can't have a keyword there. It may be a member that
+// has no keyword of its own.
+fn kind_without_keywords(tokens: [Text]) -> Kind? {
+  depth = open_since_keyword(tokens)
+  match try open_kind(tokens) {
+    :collection => none
+    :compound_curve => if depth > 1 { :line_string } else { none }
+    kind => if depth > 0 { kind } else { none }
+  }
+}
 
 fn run_size(tokens: [Text], is_in_run: fn(Text) -> Bool) -> Int {
   tokens.find_where(token => not is_in_run(token)) else tokens.size
 }
 
-fn open_since_keyword(tokens: [Text]) -> Int {
-  start = tokens.find_last_where(token => kind_named(token) is not none) else panic("no keyword")
-  tokens[start..].count(token => token == "(") - tokens[start..].count(token => token == ")")
+fn open_since_keyword(tokens: [Text]) -> Int { open_count(tokens[open_keyword(tokens)..]) }
+
+fn open_count(tokens: [Text]) -> Int {
+  tokens.count(token => token == "(") - tokens.count(token => token == ")")
 }
 
 test "an error is true of a generated shape's damaged text" (

@@ -1,7 +1,7 @@
 // A Shape can't be generated, so sketches are, and every one of them makes a valid shape.
 
 import decimal { Unbounded }
-import wkt { Coordinate, Dimensions, Geometry, Point }
+import wkt { Coordinate, Dimensions, Geometry, Piece, Point }
 
 // Up to 38 digits, which is more than a float or an Int holds.
 pub data Number { high: Int, low: u64, exponent: Exponent }
@@ -14,6 +14,11 @@ pub data Loop { start: Spot, path: Path }
 pub data Arc { along: Spot, end: Spot }
 pub data Bend { first: Arc, rest: List<Arc> }  // Arcs, without the point that they start from.
 
+// A piece. It starts where the one before it ended, but with a measure of its own.
+pub data Leg { measure: Number, way: Way }
+pub type Way = straight(Spot, List<Spot>) | bent(Bend)
+pub data Route { start: Spot, legs: List<Leg> }
+
 pub type Sketch =
   | point(Spot?)
   | line_string(Path?)
@@ -23,6 +28,7 @@ pub type Sketch =
   | multi_polygon(List<List<Loop>>)
   | collection(List<Sketch>)
   | circular_string((Spot, Bend)?)
+  | compound_curve(Route)
 
 fn Number.coordinate(self) -> Coordinate {
   exponent = match @exponent {
@@ -61,6 +67,22 @@ fn arcs_of(sketch: (Spot, Bend)?, dimensions: Dimensions) -> List<Point> {
   ([start] + bend.spots()).map(spot => spot.point(dimensions))
 }
 
+fn pieces_of(route: Route, dimensions: Dimensions) -> List<Piece> {
+  var pieces = List<Piece>(), end = route.start
+  for leg in route.legs {
+    spots = [Spot { ..end, m: leg.measure }] + match leg.way {
+      :straight(next, rest) => [next] + rest
+      :bent(bend) => bend.spots()
+    }
+
+    points = spots.map(spot => spot.point(dimensions))
+    pieces.push(if leg.way is :bent(_) { :circular_string(points) } else { :line_string(points) })
+    end = spots[spots.size - 1]
+  }
+
+  pieces
+}
+
 pub fn geometry_of(sketch: Sketch, dimensions: Dimensions) -> Geometry {
   match sketch {
     :point(spot) => :point(spot?.point(dimensions))
@@ -71,5 +93,6 @@ pub fn geometry_of(sketch: Sketch, dimensions: Dimensions) -> Geometry {
     :multi_polygon(parts) => :multi_polygon(parts.map(loops => polygon_of(loops, dimensions)))
     :collection(members) => :collection(members.map(member => geometry_of(member, dimensions)))
     :circular_string(arcs) => :circular_string(arcs_of(arcs, dimensions))
+    :compound_curve(route) => :compound_curve(pieces_of(route, dimensions))
   }
 }

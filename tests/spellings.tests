@@ -3,7 +3,7 @@
 // package's reader or writer.
 
 import sim { Sim, one_of }
-import wkt { Dimensions, Error, Geometry, Place, Point, Repair, Shape }
+import wkt { Dimensions, Error, Geometry, Piece, Place, Point, Repair, Shape }
 
 import ./sketches { Sketch, geometry_of }
 
@@ -30,7 +30,7 @@ fn Speller.put(edit self, text: Str, place: Place) { @tokens.push(Token { text, 
 
 fn Speller.geometry(edit self, geometry: Geometry, place: Place, is_under_label: Bool) {
   // Only a measure without a height can't be inferred, and members can carry their own labels.
-  needs_label = @dimensions == :xym and not is_under_label and geometry is not :collection(_)
+  needs_label = @dimensions == :xym and not is_under_label and not has_keywords_inside(geometry)
   is_labeled = @dimensions != :xy and (needs_label or toss())
   label = if is_labeled { one_of(["", " "]) + any_case(@dimensions.label) } else { "" }
   @has_label = @has_label or is_labeled
@@ -57,7 +57,33 @@ fn Speller.geometry(edit self, geometry: Geometry, place: Place, is_under_label:
       speller.geometry(members[index], part, is_under_label or is_labeled)
     })
     :circular_string(arcs) => @points(arcs, place)
+    :compound_curve(pieces) => @pieces(pieces, place, is_under_label or is_labeled)
   }
+}
+
+fn has_keywords_inside(geometry: Geometry) -> Bool {
+  geometry.kind() is :collection | :compound_curve
+}
+
+// A line can go without its keyword, unless it needs a label.
+fn Speller.member(edit self, member: Geometry, place: Place, is_under_label: Bool) {
+  is_bare = (@dimensions != :xym or is_under_label) and toss()
+  match member {
+    :line_string(line) if is_bare => @points(line, place)
+    else => @geometry(member, place, is_under_label)
+  }
+}
+
+fn Speller.pieces(edit self, pieces: [Piece], place: Place, is_under_label: Bool) {
+  places = List.filled_by(pieces.size, index => Place { ..place, piece: index + 1 })
+  @list(places, place, (edit speller, index, piece) => {
+    member: Geometry = match pieces[index] {
+      :line_string(line) => :line_string(line)
+      :circular_string(arcs) => :circular_string(arcs)
+    }
+
+    speller.member(member, piece, is_under_label)
+  })
 }
 
 fn Speller.parts(edit self, count: Size, place: Place, spell: fn(edit Speller, Size, Place)) {
