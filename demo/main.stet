@@ -23,6 +23,7 @@ fn describe(geometry: Geometry) -> Text {
     :collection(members) => members.map(describe).join(" and ")
     :circular_string(points) => (points.size / 2).with_noun("arc", "arcs")
     :compound_curve(pieces) => "a curve of {pieces.size.with_noun("piece", "pieces")}"
+    :multi_curve(parts) => "{parts.size} curves"
   }
 }
 

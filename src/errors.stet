@@ -37,6 +37,7 @@ pub table Expected | description: Str {
   closing          | "')'"
   end              | "the end of the text"
   piece            | "a piece, which may be a line or a CIRCULARSTRING"
+  curve_part       | "a part, which may be a line, a CIRCULARSTRING or a COMPOUNDCURVE"
 }
 
 // A part, a ring, a piece or a point of a shape. Each is counted from 1, and ring 1 is the outline.

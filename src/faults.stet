@@ -2,11 +2,11 @@
 // into the geometry, and asks that its problem is really there and that all before it is valid.
 
 import ./errors { Error, Place }
-import ./geometry { Geometry, Piece, Ring }
+import ./geometry { Curve, Geometry, Piece, Ring }
 import ./points { Dimensions, Point }
 import ./shapes {
-  all_have, is_compound, is_line, is_lone_point, is_piece, is_polygon, is_ring, is_same_spot,
-  is_valid, points_of,
+  all_have, is_compound, is_curve, is_line, is_lone_point, is_piece, is_polygon, is_ring,
+  is_same_spot, is_valid, points_of,
 }
 
 pub spec fn is_first_in(
@@ -34,6 +34,9 @@ pub spec fn is_first_in(
       and every member in members[..index] { is_valid(member, dimensions, nesting + 1) }
     :circular_string(arcs) => is_in_arcs(arcs, dimensions, error)
     :compound_curve(pieces) => is_in_compound(pieces, dimensions, error)
+    :multi_curve(curves) => part_index(error, curves.size) is some(index)
+      and is_in_curve(curves[index], dimensions, without_part(error))
+      and every curve in curves[..index] { is_curve(curve, dimensions) }
   }
 }
 
@@ -57,6 +60,14 @@ pub spec fn is_in_ring(ring: [Point], dimensions: Dimensions, error: Error) -> B
     and count == ring.size
     and count < 4
     and names_point(error, none)
+}
+
+pub spec fn is_in_curve(curve: Curve, dimensions: Dimensions, error: Error) -> Bool {
+  match curve {
+    :line_string(line) => is_in_line(line, dimensions, error)
+    :circular_string(arcs) => is_in_arcs(arcs, dimensions, error)
+    :compound_curve(pieces) => is_in_compound(pieces, dimensions, error)
+  }
 }
 
 pub spec fn is_in_compound(pieces: [Piece], dimensions: Dimensions, error: Error) -> Bool {

@@ -16,6 +16,8 @@ pub type Arcs = List<Point>
 // A stretch of a compound curve, which starts where the one before it ended.
 pub type Piece = line_string(Line) | circular_string(Arcs)
 
+pub type Curve = line_string(Line) | circular_string(Arcs) | compound_curve(List<Piece>)
+
 // EMPTY is an empty list, or none for a point.
 pub type Geometry =
   | point(Point?)
@@ -27,6 +29,7 @@ pub type Geometry =
   | collection(List<Geometry>)
   | circular_string(Arcs)
   | compound_curve(List<Piece>)
+  | multi_curve(List<Curve>)
 
 // Which case a Geometry is, and how it's written. `depth` is how many pairs of parentheses go
 // around its points, or a collection's members. A member with a keyword counts its own.
@@ -40,6 +43,7 @@ pub table Kind      | keyword: Str         | depth: Int | example: Str {
   collection        | "GEOMETRYCOLLECTION" | 1          | "(POINT (1 2), LINESTRING (0 0, 4 3))"
   circular_string   | "CIRCULARSTRING"     | 1          | "(0 0, 2 2, 4 0)"
   compound_curve    | "COMPOUNDCURVE"      | 2          | "((0 0, 2 0), CIRCULARSTRING (2 0, 3 1, 4 0))"
+  multi_curve       | "MULTICURVE"         | 2          | "((0 0, 4 3), CIRCULARSTRING (0 0, 2 2, 4 0))"
 }
 
 pub fn Geometry.kind(self) -> Kind {
@@ -53,6 +57,7 @@ pub fn Geometry.kind(self) -> Kind {
     :collection(_) => :collection
     :circular_string(_) => :circular_string
     :compound_curve(_) => :compound_curve
+    :multi_curve(_) => :multi_curve
   }
 }
 

@@ -1,7 +1,7 @@
 // Reads text into a geometry, by recursive descent. The rules of a shape are left to `Shape.new`.
 
-import ./errors { Error, Level }
-import ./geometry { Geometry, Kind, Piece, Polygon, max_nesting }
+import ./errors { Error, Expected, Level }
+import ./geometry { Curve, Geometry, Kind, Piece, Polygon, max_nesting }
 import ./lexicon
 import ./meaning
 import ./points { Coordinate, Dimensions, Point, from_numbers }
@@ -106,6 +106,8 @@ fn Reader.geometry(edit self, outer_label: Dimensions?, nesting: Size) -> Geomet
     }
     :circular_string => :circular_string(@points(scope))
     :compound_curve => :compound_curve(@pieces(scope))
+    :multi_curve =>
+      :multi_curve(@list(scope, :part, (edit reader, inner) => reader.curve(inner, :curve_part)))
   }
 }
 
@@ -165,6 +167,25 @@ fn label_named(word: Str) -> Dimensions? {
 
   if word.is_empty() { return none }
   Dimensions.all.first_where(dimensions => word.equals_no_case_ascii(dimensions.label))
+}
+
+fn Reader.curve(edit self, scope: Scope, expected: Expected) -> Curve fails Error {
+  proved require scope.depth + 1 == scope.kind.depth
+  claim @tokens.remaining() <= old @tokens.remaining()
+  claim if (old self).is_at<Curve>(scope.label, scope.nesting) { succeeds }
+  claim if succeeds {
+    node_at(old @rest(), scope.label) is some(found)
+      and @has_read(old self, found)
+      and Item.is_described_by(result, found.node)
+  }
+
+  match next_kind(@tokens) {
+    none if is_at_bare_member(@tokens) => :line_string(@points(scope))
+    some(:line_string) => :line_string(@points(@enter(scope.label, scope.nesting)))
+    some(:circular_string) => :circular_string(@points(@enter(scope.label, scope.nesting)))
+    some(:compound_curve) => :compound_curve(@pieces(@enter(scope.label, scope.nesting)))
+    else => fail @tokens.unexpected(expected)
+  }
 }
 
 fn Reader.pieces(edit self, scope: Scope) -> List<Piece> fails Error {
@@ -384,6 +405,6 @@ fn reject_keyword(tokens: Tokens, scope: Scope) fails Error {
 
 // Some kinds do have keywords inside them, but not inside a member that has none of its own.
 table innermost_kind(kind: Kind) -> Kind {
-  :compound_curve => :line_string
-  else            => kind
+  :compound_curve or :multi_curve => :line_string
+  else                            => kind
 }

@@ -28,7 +28,8 @@ pub fn close_rings(edit geometry: Geometry) -> List<Repair> {
       | :multi_point(_)
       | :multi_line_string(_)
       | :circular_string(_)
-      | :compound_curve(_) => []
+      | :compound_curve(_)
+      | :multi_curve(_) => []
   }
 }
 

@@ -3,7 +3,7 @@
 import ./errors { Error, Level }
 import ./faults
 import ./geometry {
-  Geometry, Piece, max_nesting, meets, min_arc_points, min_line_points, min_ring_points,
+  Curve, Geometry, Piece, max_nesting, meets, min_arc_points, min_line_points, min_ring_points,
   needs_closing,
 }
 import ./points { Dimensions, Point }
@@ -43,6 +43,7 @@ fn check_geometry(geometry: Geometry, dimensions: Dimensions, nesting: Size) fai
     }
     :circular_string(arcs) => check_arcs(arcs, dimensions)
     :compound_curve(pieces) => check_pieces(pieces, dimensions)
+    :multi_curve(curves) => check_each(curves, :part, curve => check_curve(curve, dimensions))
   }
 }
 
@@ -64,6 +65,17 @@ fn check_ring(ring: [Point], dimensions: Dimensions) fails Error {
   }
 
   if ring.size < min_ring_points { fail Error { problem: :short_ring(ring.size) } }
+}
+
+fn check_curve(curve: Curve, dimensions: Dimensions) fails Error {
+  claim succeeds == is_curve(curve, dimensions)
+  claim if fails error { faults.is_in_curve(curve, dimensions, error) }
+
+  match curve {
+    :line_string(line) => check_line(line, dimensions)
+    :circular_string(arcs) => check_arcs(arcs, dimensions)
+    :compound_curve(pieces) => check_pieces(pieces, dimensions)
+  }
 }
 
 fn check_pieces(pieces: [Piece], dimensions: Dimensions) fails Error {
@@ -162,6 +174,7 @@ pub spec fn is_valid(geometry: Geometry, dimensions: Dimensions, nesting: Int) -
       and every member in members { is_valid(member, dimensions, nesting + 1) }
     :circular_string(arcs) => is_arcs(arcs, dimensions)
     :compound_curve(pieces) => is_compound(pieces, dimensions)
+    :multi_curve(curves) => every curve in curves { is_curve(curve, dimensions) }
   }
 }
 
@@ -171,6 +184,14 @@ pub spec fn is_polygon(rings: [List<Point>], dimensions: Dimensions) -> Bool {
 
 pub spec fn is_ring(ring: [Point], dimensions: Dimensions) -> Bool {
   ring.size >= 4 and is_same_spot(ring[0], ring[ring.size - 1]) and all_have(ring, dimensions)
+}
+
+pub spec fn is_curve(curve: Curve, dimensions: Dimensions) -> Bool {
+  match curve {
+    :line_string(line) => is_line(line, dimensions)
+    :circular_string(arcs) => is_arcs(arcs, dimensions)
+    :compound_curve(pieces) => is_compound(pieces, dimensions)
+  }
 }
 
 pub spec fn is_compound(pieces: [Piece], dimensions: Dimensions) -> Bool {

@@ -2,7 +2,7 @@
 
 import type_parts { Optional }
 
-import ./geometry { Geometry, Piece }
+import ./geometry { Curve, Geometry, Piece }
 import ./points { Coordinate, Dimensions, Point }
 import ./syntax { Node }
 
@@ -24,6 +24,7 @@ pub spec fn tree_for(geometry: Geometry, dimensions: Dimensions) -> Node {
       :shape(:collection, label, :list(members.map(member => tree_for(member, dimensions))))
     :circular_string(arcs) => :shape(:circular_string, label, arcs.tree(dimensions))
     :compound_curve(pieces) => :shape(:compound_curve, label, pieces.tree(dimensions))
+    :multi_curve(curves) => :shape(:multi_curve, label, curves.tree(dimensions))
   }
 }
 
@@ -53,6 +54,17 @@ pub Piece is Written {
       :line_string(line) => line.tree(dimensions)
       :circular_string(arcs) =>
         :shape(:circular_string, label_for(dimensions), arcs.tree(dimensions))
+    }
+  }
+}
+
+pub Curve is Written {
+  spec fn tree(self, dimensions: Dimensions) -> Node {
+    label = label_for(dimensions)
+    match self {
+      :line_string(line) => line.tree(dimensions)
+      :circular_string(arcs) => :shape(:circular_string, label, arcs.tree(dimensions))
+      :compound_curve(pieces) => :shape(:compound_curve, label, pieces.tree(dimensions))
     }
   }
 }

@@ -3,7 +3,7 @@
 
 import type_parts { Optional }
 
-import ./geometry { Geometry, Kind, Piece }
+import ./geometry { Curve, Geometry, Kind, Piece }
 import ./lexicon {
   after_byte, after_word, is_empty_next, keyword_named, label_named, next_byte, next_word,
   number_named,
@@ -110,6 +110,7 @@ pub spec fn is_geometry(node: Node, geometry: Geometry) -> Bool {
       and every index in 0..members.size { is_geometry(items[index], members[index]) }
     :circular_string(arcs) => kind == :circular_string and arcs.is_described_by(body)
     :compound_curve(pieces) => kind == :compound_curve and pieces.is_described_by(body)
+    :multi_curve(curves) => kind == :multi_curve and curves.is_described_by(body)
   }
 }
 
@@ -125,6 +126,7 @@ pub spec fn is_well_nested(node: Node, nesting: Int) -> Bool {
     :multi_polygon => List<List<List<Point>>>.fits(body, nesting)
     :collection => nesting < 100 and every item in items { is_well_nested(item, nesting + 1) }
     :compound_curve => List<Piece>.fits(body, nesting)
+    :multi_curve => List<Curve>.fits(body, nesting)
   }
 }
 
@@ -187,6 +189,28 @@ pub Piece is Item {
   spec fn fits(node: Node, nesting: Int) -> Bool {
     (kind, body) = member(node, :line_string)
     kind is :line_string | :circular_string and List<Point>.fits(body, nesting)
+  }
+}
+
+pub Curve is Item {
+  spec fn depth() -> Int { 1 }
+
+  spec fn is_described_by(self, node: Node) -> Bool {
+    (kind, body) = member(node, :line_string)
+    match self {
+      :line_string(line) => kind == :line_string and line.is_described_by(body)
+      :circular_string(arcs) => kind == :circular_string and arcs.is_described_by(body)
+      :compound_curve(pieces) => kind == :compound_curve and pieces.is_described_by(body)
+    }
+  }
+
+  spec fn fits(node: Node, nesting: Int) -> Bool {
+    (kind, body) = member(node, :line_string)
+    if kind == :compound_curve {
+      List<Piece>.fits(body, nesting)
+    } else {
+      Piece.fits(node, nesting)
+    }
   }
 }
 

@@ -1,6 +1,6 @@
 // Writes a shape as text.
 
-import ./geometry { Geometry, Kind, Piece, Polygon }
+import ./geometry { Curve, Geometry, Kind, Piece, Polygon }
 import ./points { Dimensions, Point }
 import ./shapes { Shape }
 import ./spelling { Written, joined, text_of, tree_for }
@@ -34,12 +34,29 @@ fn Writer.put_geometry(edit self, geometry: Geometry) {
     :collection(members) => @put_list(members, Writer.put_geometry)
     :circular_string(arcs) => @put_points(arcs)
     :compound_curve(pieces) => @put_list(pieces, Writer.put_piece)
+    :multi_curve(curves) => @put_list(curves, Writer.put_curve)
   }
 }
 
 fn Writer.put_keyword(edit self, kind: Kind) {
   @out.add(kind.keyword)
   @out.add(if @dimensions == :xy { " " } else { " {@dimensions.label} " })
+}
+
+fn Writer.put_curve(edit self, curve: Curve) {
+  claim @has_put(old self, curve)
+
+  match curve {
+    :line_string(line) => @put_points(line)
+    :circular_string(arcs) => {
+      @put_keyword(:circular_string)
+      @put_points(arcs)
+    }
+    :compound_curve(pieces) => {
+      @put_keyword(:compound_curve)
+      @put_list(pieces, Writer.put_piece)
+    }
+  }
 }
 
 fn Writer.put_piece(edit self, piece: Piece) {

@@ -111,3 +111,49 @@ test "a line has no keywords inside it, with or without its own" {
   expect refusal("COMPOUNDCURVE ({each("", "LINESTRING")} (0 0, CIRCULARSTRING (0 0, 1 1, 2 0)))")
     .starts_with("piece 1, point 2: a LINESTRING can't have a keyword inside it.")
 }
+
+// ## MULTICURVE
+
+test "a part can be empty, and keeps its kind" {
+  text = "MULTICURVE M (EMPTY, LINESTRING (), CIRCULARSTRING EMPTY, COMPOUNDCURVE EMPTY)"
+  expect parse(text).geometry
+    == :multi_curve([:line_string([]), :line_string([]), :circular_string([]), :compound_curve([])])
+  expect outcome(text)
+    == "MULTICURVE M (EMPTY, EMPTY, CIRCULARSTRING M EMPTY, COMPOUNDCURVE M EMPTY)"
+}
+
+test "a gap is refused in the same way in a text, with repair and when it's built by hand" {
+  text = "MULTICURVE (EMPTY, COMPOUNDCURVE ((0 0, 2 0), CIRCULARSTRING (2 0.001, 3 1, 4 0)))"
+  message =
+    "part 2, piece 2, point 1: the piece before ends at (2 0), but this one starts at (2 0.001)"
+  expect refusal(text) == message
+
+  :point(some(start)) = parse("POINT (2 0.001)").geometry else panic("not a point")
+  built = Geometry.multi_curve([
+    :line_string([]),
+    :compound_curve([
+      :line_string([xy(0, 0), xy(2, 0)]),
+      :circular_string([start, xy(3, 1), xy(4, 0)]),
+    ]),
+  ])
+  _ = Shape.new(:xy, built) catch error {
+    expect error
+      == Error { problem: :gap(xy(2, 0), start), place: Place { parts: [2], piece: 2, point: 1 } }
+    expect "{error}" == message
+    return
+  }
+
+  expect false
+}
+
+test "any other part of a MULTICURVE is told what's allowed" {
+  word = each("POINT", "POLYGON", "MULTILINESTRING", "MULTICURVE", "NURBSCURVE")
+  expect refusal("MULTICURVE ({word} (1 2))")
+    == "part 1: expected a part, which may be a line, a CIRCULARSTRING or a COMPOUNDCURVE,"
+      + " but found '{word}' (line 1, column 13)"
+}
+
+test "a MULTILINESTRING can't have arcs" {
+  expect refusal("MULTILINESTRING (CIRCULARSTRING (0 0, 1 1, 2 0))")
+    .starts_with("part 1: a MULTILINESTRING can't have a keyword inside it.")
+}

@@ -10,7 +10,7 @@ import ./sketches { Sketch, geometry_of }
 // What can be put into a text: each sort of token, and words that only start like one.
 const strays: List<Text> = [
   "(", ")", ",", "7", "-.5", "1e99999999999999999999", "EMPTY", "POINT", "MULTIPOLYGON", "Z", "M",
-  "3D", "-", "+x", "...", "POINTS", "?", "LINESTRING", "CIRCULARSTRING",
+  "3D", "-", "+x", "...", "POINTS", "?", "LINESTRING", "CIRCULARSTRING", "COMPOUNDCURVE",
 ]
 
 fn tokens_of(shape: Shape) -> List<Text> {
@@ -84,7 +84,7 @@ fn kind_without_keywords(tokens: [Text]) -> Kind? {
   depth = open_since_keyword(tokens)
   match try open_kind(tokens) {
     :collection => none
-    :compound_curve => if depth > 1 { :line_string } else { none }
+    :compound_curve | :multi_curve => if depth > 1 { :line_string } else { none }
     kind => if depth > 0 { kind } else { none }
   }
 }

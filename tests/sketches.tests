@@ -1,7 +1,7 @@
 // A Shape can't be generated, so sketches are, and every one of them makes a valid shape.
 
 import decimal { Unbounded }
-import wkt { Coordinate, Dimensions, Geometry, Piece, Point }
+import wkt { Coordinate, Curve, Dimensions, Geometry, Piece, Point }
 
 // Up to 38 digits, which is more than a float or an Int holds.
 pub data Number { high: Int, low: u64, exponent: Exponent }
@@ -18,6 +18,7 @@ pub data Bend { first: Arc, rest: List<Arc> }  // Arcs, without the point that t
 pub data Leg { measure: Number, way: Way }
 pub type Way = straight(Spot, List<Spot>) | bent(Bend)
 pub data Route { start: Spot, legs: List<Leg> }
+pub type Track = line(Path?) | arcs((Spot, Bend)?) | compound(Route)
 
 pub type Sketch =
   | point(Spot?)
@@ -29,6 +30,7 @@ pub type Sketch =
   | collection(List<Sketch>)
   | circular_string((Spot, Bend)?)
   | compound_curve(Route)
+  | multi_curve(List<Track>)
 
 fn Number.coordinate(self) -> Coordinate {
   exponent = match @exponent {
@@ -83,6 +85,14 @@ fn pieces_of(route: Route, dimensions: Dimensions) -> List<Piece> {
   pieces
 }
 
+fn curve_of(track: Track, dimensions: Dimensions) -> Curve {
+  match track {
+    :line(path) => :line_string(line_of(path, dimensions))
+    :arcs(arcs) => :circular_string(arcs_of(arcs, dimensions))
+    :compound(route) => :compound_curve(pieces_of(route, dimensions))
+  }
+}
+
 pub fn geometry_of(sketch: Sketch, dimensions: Dimensions) -> Geometry {
   match sketch {
     :point(spot) => :point(spot?.point(dimensions))
@@ -94,5 +104,6 @@ pub fn geometry_of(sketch: Sketch, dimensions: Dimensions) -> Geometry {
     :collection(members) => :collection(members.map(member => geometry_of(member, dimensions)))
     :circular_string(arcs) => :circular_string(arcs_of(arcs, dimensions))
     :compound_curve(route) => :compound_curve(pieces_of(route, dimensions))
+    :multi_curve(tracks) => :multi_curve(tracks.map(track => curve_of(track, dimensions)))
   }
 }

@@ -3,7 +3,7 @@
 // package's reader or writer.
 
 import sim { Sim, one_of }
-import wkt { Dimensions, Error, Geometry, Piece, Place, Point, Repair, Shape }
+import wkt { Curve, Dimensions, Error, Geometry, Piece, Place, Point, Repair, Shape }
 
 import ./sketches { Sketch, geometry_of }
 
@@ -58,11 +58,22 @@ fn Speller.geometry(edit self, geometry: Geometry, place: Place, is_under_label:
     })
     :circular_string(arcs) => @points(arcs, place)
     :compound_curve(pieces) => @pieces(pieces, place, is_under_label or is_labeled)
+    :multi_curve(curves) => @parts(curves.size, place, (edit speller, index, part) => {
+      speller.member(as_geometry(curves[index]), part, is_under_label or is_labeled)
+    })
   }
 }
 
 fn has_keywords_inside(geometry: Geometry) -> Bool {
-  geometry.kind() is :collection | :compound_curve
+  geometry.kind() is :collection | :compound_curve | :multi_curve
+}
+
+fn as_geometry(curve: Curve) -> Geometry {
+  match curve {
+    :line_string(line) => :line_string(line)
+    :circular_string(arcs) => :circular_string(arcs)
+    :compound_curve(pieces) => :compound_curve(pieces)
+  }
 }
 
 // A line can go without its keyword, unless it needs a label.
