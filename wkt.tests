@@ -72,6 +72,7 @@ const bodies: List<(Kind, Text)> = [
   (:multi_polygon, "(((#, #, #, #)))"),
   (:circular_string, "(#, #, #)"),
   (:compound_curve, "((#, #), CIRCULARSTRING (#, #, #), LINESTRING (#, #))"),
+  (:curve_polygon, "((#, #, #, #), COMPOUNDCURVE (CIRCULARSTRING (#, #, #), (#, #)))"),
   (:multi_curve, "((#, #), CIRCULARSTRING (#, #, #), COMPOUNDCURVE ((#, #)))"),
 ]
 
@@ -272,6 +273,7 @@ test "every wrong depth is counted" {
     ("MULTIPOLYGON", "0 0, 4 0, 4 3, 0 0", [3, 3]),
     ("CIRCULARSTRING", "0 0, 2 2, 4 0", [1, 1]),
     ("COMPOUNDCURVE", "0 0, 1 1", [2, 2]),
+    ("CURVEPOLYGON", "0 0, 4 0, 4 3, 0 0", [2, 2]),
     ("MULTICURVE", "0 0, 1 1", [2, 2]),
   )
   depth = each(0..6)

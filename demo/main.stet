@@ -14,7 +14,7 @@ const survey = """
 fn describe(geometry: Geometry) -> Text {
   match geometry {
     :point(some(point)) => "a point at x = {point.x}"
-    :point(none) | :polygon([]) => "nothing"
+    :point(none) | :polygon([]) | :curve_polygon([]) => "nothing"
     :line_string(points) => "a line of {points.size} points"
     :polygon(rings) => "a plot with {(rings.size - 1).with_noun("hole", "holes")}"
     :multi_point(parts) => "{parts.size} points"
@@ -23,6 +23,7 @@ fn describe(geometry: Geometry) -> Text {
     :collection(members) => members.map(describe).join(" and ")
     :circular_string(points) => (points.size / 2).with_noun("arc", "arcs")
     :compound_curve(pieces) => "a curve of {pieces.size.with_noun("piece", "pieces")}"
+    :curve_polygon(rings) => "a curved plot with {(rings.size - 1).with_noun("hole", "holes")}"
     :multi_curve(parts) => "{parts.size} curves"
   }
 }

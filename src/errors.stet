@@ -37,6 +37,7 @@ pub table Expected | description: Str {
   closing          | "')'"
   end              | "the end of the text"
   piece            | "a piece, which may be a line or a CIRCULARSTRING"
+  curve_ring       | "a ring, which may be a line, a CIRCULARSTRING or a COMPOUNDCURVE"
   curve_part       | "a part, which may be a line, a CIRCULARSTRING or a COMPOUNDCURVE"
 }
 

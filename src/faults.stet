@@ -5,8 +5,8 @@ import ./errors { Error, Place }
 import ./geometry { Curve, Geometry, Piece, Ring }
 import ./points { Dimensions, Point }
 import ./shapes {
-  all_have, is_compound, is_curve, is_line, is_lone_point, is_piece, is_polygon, is_ring,
-  is_same_spot, is_valid, points_of,
+  all_have, has_arc, is_arcs, is_compound, is_curve, is_curve_ring, is_line, is_lone_point, is_loop,
+  is_piece, is_polygon, is_ring, is_same_spot, is_valid, point_count, points_of,
 }
 
 pub spec fn is_first_in(
@@ -34,6 +34,7 @@ pub spec fn is_first_in(
       and every member in members[..index] { is_valid(member, dimensions, nesting + 1) }
     :circular_string(arcs) => is_in_arcs(arcs, dimensions, error)
     :compound_curve(pieces) => is_in_compound(pieces, dimensions, error)
+    :curve_polygon(rings) => is_in_curve_polygon(rings, dimensions, error)
     :multi_curve(curves) => part_index(error, curves.size) is some(index)
       and is_in_curve(curves[index], dimensions, without_part(error))
       and every curve in curves[..index] { is_curve(curve, dimensions) }
@@ -42,10 +43,7 @@ pub spec fn is_first_in(
 
 pub spec fn is_in_polygon(rings: [Ring], dimensions: Dimensions, error: Error) -> Bool {
   index_of(error.place.ring, rings.size) is some(index)
-    and is_in_ring(rings[index], dimensions, Error {
-      ..error,
-      place: Place { ..error.place, ring: none },
-    })
+    and is_in_ring(rings[index], dimensions, without_ring(error))
     and every ring in rings[..index] { is_ring(ring, dimensions) }
 }
 
@@ -62,6 +60,40 @@ pub spec fn is_in_ring(ring: [Point], dimensions: Dimensions, error: Error) -> B
     and names_point(error, none)
 }
 
+pub spec fn is_in_curve_polygon(rings: [Curve], dimensions: Dimensions, error: Error) -> Bool {
+  index_of(error.place.ring, rings.size) is some(index)
+    and is_in_curve_ring(rings[index], dimensions, without_ring(error))
+    and every ring in rings[..index] { is_curve_ring(ring, dimensions) }
+}
+
+pub spec fn is_in_curve_ring(ring: Curve, dimensions: Dimensions, error: Error) -> Bool {
+  match ring {
+    :line_string(line) => is_in_ring(line, dimensions, error)
+    :circular_string(arcs) if not is_arcs(arcs, dimensions) => is_in_arcs(arcs, dimensions, error)
+    :circular_string(arcs) => is_in_ring(arcs, dimensions, error)
+      and (arcs.is_empty() or error.problem is :unclosed_ring(_, _))
+    :compound_curve(pieces) => is_in_compound_ring(pieces, dimensions, error)
+  }
+}
+
+spec fn is_in_compound_ring(pieces: [Piece], dimensions: Dimensions, error: Error) -> Bool {
+  if not is_compound(pieces, dimensions) { return is_in_compound(pieces, dimensions, error) }
+  if point_count(pieces) >= 3 and not is_loop(pieces) {
+    ending = points_of(pieces[pieces.size - 1])
+    return error.problem is :unclosed_ring(first, last)
+      and points_of(pieces[0]).first() == first
+      and ending.last() == last
+      and error.place.piece == pieces.size
+      and names_point(without_piece(error), ending.size)
+  }
+
+  error.problem is :short_ring(count)
+    and count == point_count(pieces)
+    and count < 4
+    and not has_arc(pieces)
+    and names_point(error, none)
+}
+
 pub spec fn is_in_curve(curve: Curve, dimensions: Dimensions, error: Error) -> Bool {
   match curve {
     :line_string(line) => is_in_line(line, dimensions, error)
@@ -72,12 +104,11 @@ pub spec fn is_in_curve(curve: Curve, dimensions: Dimensions, error: Error) -> B
 
 pub spec fn is_in_compound(pieces: [Piece], dimensions: Dimensions, error: Error) -> Bool {
   index = index_of(error.place.piece, pieces.size) else return false
-  inside = Error { ..error, place: Place { ..error.place, piece: none } }
   is_compound(pieces[..index], dimensions)
     and if is_piece(pieces[index], dimensions) {
-      index > 0 and is_gap(pieces[index - 1], pieces[index], inside)
+      index > 0 and is_gap(pieces[index - 1], pieces[index], without_piece(error))
     } else {
-      is_in_piece(pieces[index], dimensions, inside)
+      is_in_piece(pieces[index], dimensions, without_piece(error))
     }
 }
 
@@ -143,4 +174,12 @@ spec fn index_of(number: Int?, count: Int) -> Int? {
 spec fn without_part(error: Error) -> Error {
   if error.place.parts.is_empty() { return error }
   Error { ..error, place: Place { ..error.place, parts: error.place.parts[1..] } }
+}
+
+spec fn without_ring(error: Error) -> Error {
+  Error { ..error, place: Place { ..error.place, ring: none } }
+}
+
+spec fn without_piece(error: Error) -> Error {
+  Error { ..error, place: Place { ..error.place, piece: none } }
 }

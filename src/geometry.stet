@@ -29,6 +29,7 @@ pub type Geometry =
   | collection(List<Geometry>)
   | circular_string(Arcs)
   | compound_curve(List<Piece>)
+  | curve_polygon(List<Curve>)  // The outline, and then any holes.
   | multi_curve(List<Curve>)
 
 // Which case a Geometry is, and how it's written. `depth` is how many pairs of parentheses go
@@ -43,6 +44,7 @@ pub table Kind      | keyword: Str         | depth: Int | example: Str {
   collection        | "GEOMETRYCOLLECTION" | 1          | "(POINT (1 2), LINESTRING (0 0, 4 3))"
   circular_string   | "CIRCULARSTRING"     | 1          | "(0 0, 2 2, 4 0)"
   compound_curve    | "COMPOUNDCURVE"      | 2          | "((0 0, 2 0), CIRCULARSTRING (2 0, 3 1, 4 0))"
+  curve_polygon     | "CURVEPOLYGON"       | 2          | "((0 0, 9 0, 9 9, 0 0), CIRCULARSTRING (5 2, 7 2, 5 2))"
   multi_curve       | "MULTICURVE"         | 2          | "((0 0, 4 3), CIRCULARSTRING (0 0, 2 2, 4 0))"
 }
 
@@ -57,6 +59,7 @@ pub fn Geometry.kind(self) -> Kind {
     :collection(_) => :collection
     :circular_string(_) => :circular_string
     :compound_curve(_) => :compound_curve
+    :curve_polygon(_) => :curve_polygon
     :multi_curve(_) => :multi_curve
   }
 }

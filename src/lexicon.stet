@@ -87,6 +87,7 @@ pub spec fn keyword_named(word: [u8]) -> (Kind, Dimensions?)? {
     else keyword_if(word, "GEOMETRYCOLLECTION", :collection)
     else keyword_if(word, "CIRCULARSTRING", :circular_string)
     else keyword_if(word, "COMPOUNDCURVE", :compound_curve)
+    else keyword_if(word, "CURVEPOLYGON", :curve_polygon)
     else keyword_if(word, "MULTICURVE", :multi_curve)
 }
 

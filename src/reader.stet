@@ -106,6 +106,7 @@ fn Reader.geometry(edit self, outer_label: Dimensions?, nesting: Size) -> Geomet
     }
     :circular_string => :circular_string(@points(scope))
     :compound_curve => :compound_curve(@pieces(scope))
+    :curve_polygon => :curve_polygon(@curve_polygon(scope))
     :multi_curve =>
       :multi_curve(@list(scope, :part, (edit reader, inner) => reader.curve(inner, :curve_part)))
   }
@@ -167,6 +168,19 @@ fn label_named(word: Str) -> Dimensions? {
 
   if word.is_empty() { return none }
   Dimensions.all.first_where(dimensions => word.equals_no_case_ascii(dimensions.label))
+}
+
+fn Reader.curve_polygon(edit self, scope: Scope) -> List<Curve> fails Error {
+  proved require scope.depth + 2 == scope.kind.depth
+  claim @tokens.remaining() <= old @tokens.remaining()
+  claim if (old self).is_at<List<Curve>>(scope.label, scope.nesting) { succeeds }
+  claim if succeeds {
+    node_at(old @rest(), scope.label) is some(found)
+      and @has_read(old self, found)
+      and Item.is_described_by(result, found.node)
+  }
+
+  @list(scope, :ring, (edit reader, inner) => reader.curve(inner, :curve_ring))
 }
 
 fn Reader.curve(edit self, scope: Scope, expected: Expected) -> Curve fails Error {
@@ -405,6 +419,6 @@ fn reject_keyword(tokens: Tokens, scope: Scope) fails Error {
 
 // Some kinds do have keywords inside them, but not inside a member that has none of its own.
 table innermost_kind(kind: Kind) -> Kind {
-  :compound_curve or :multi_curve => :line_string
-  else                            => kind
+  :compound_curve or :curve_polygon or :multi_curve => :line_string
+  else => kind
 }

@@ -29,6 +29,7 @@ pub fn close_rings(edit geometry: Geometry) -> List<Repair> {
       | :multi_line_string(_)
       | :circular_string(_)
       | :compound_curve(_)
+      | :curve_polygon(_)
       | :multi_curve(_) => []
   }
 }

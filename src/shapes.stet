@@ -43,6 +43,7 @@ fn check_geometry(geometry: Geometry, dimensions: Dimensions, nesting: Size) fai
     }
     :circular_string(arcs) => check_arcs(arcs, dimensions)
     :compound_curve(pieces) => check_pieces(pieces, dimensions)
+    :curve_polygon(rings) => check_curve_polygon(rings, dimensions)
     :multi_curve(curves) => check_each(curves, :part, curve => check_curve(curve, dimensions))
   }
 }
@@ -59,12 +60,56 @@ fn check_ring(ring: [Point], dimensions: Dimensions) fails Error {
   claim if fails error { faults.is_in_ring(ring, dimensions, error) }
 
   check_points(ring, dimensions)
-  if needs_closing(ring) {
-    last = ring.size - 1
-    fail Error { problem: :unclosed_ring(ring[0], ring[last]) }.inside(:point, last)
+  if needs_closing(ring) { fail unclosed(ring[0], ring) }
+  if ring.size < min_ring_points { fail Error { problem: :short_ring(ring.size) } }
+}
+
+fn check_curve_polygon(rings: [Curve], dimensions: Dimensions) fails Error {
+  claim succeeds == is_curve_polygon(rings, dimensions)
+  claim if fails error { faults.is_in_curve_polygon(rings, dimensions, error) }
+
+  check_each(rings, :ring, ring => check_curve_ring(ring, dimensions))
+}
+
+fn check_curve_ring(ring: Curve, dimensions: Dimensions) fails Error {
+  claim succeeds == is_curve_ring(ring, dimensions)
+  claim if fails error { faults.is_in_curve_ring(ring, dimensions, error) }
+
+  match ring {
+    :line_string(line) => check_ring(line, dimensions)
+    :circular_string([]) | :compound_curve([]) => fail Error { problem: :short_ring(0) }
+    :circular_string(arcs) => {
+      check_arcs(arcs, dimensions)
+      if needs_closing(arcs) { fail unclosed(arcs[0], arcs) }
+    }
+    :compound_curve(pieces) => check_compound_ring(pieces, dimensions)
+  }
+}
+
+fn check_compound_ring(pieces: [Piece], dimensions: Dimensions) fails Error {
+  proved require pieces.size > 0
+
+  check_pieces(pieces, dimensions)
+
+  // Each joint is counted once.
+  count = 1 + pieces.sum(piece => i128(piece.points().size - 1))
+  start = pieces[0].points()[0]
+  last = pieces[pieces.size - 1].points()
+  if count + 1 >= min_ring_points and not meets(last[last.size - 1], start) {
+    fail unclosed(start, last).inside(:piece, pieces.size - 1)
   }
 
-  if ring.size < min_ring_points { fail Error { problem: :short_ring(ring.size) } }
+  if count < min_ring_points and pieces.all(piece => piece is :line_string(_)) {
+    fail Error { problem: :short_ring(Size(count)) }
+  }
+}
+
+// `ending` is the ring's last piece, or all of it.
+fn unclosed(start: Point, ending: [Point]) -> Error {
+  proved require ending.size > 0
+
+  last = ending.size - 1
+  Error { problem: :unclosed_ring(start, ending[last]) }.inside(:point, last)
 }
 
 fn check_curve(curve: Curve, dimensions: Dimensions) fails Error {
@@ -174,6 +219,7 @@ pub spec fn is_valid(geometry: Geometry, dimensions: Dimensions, nesting: Int) -
       and every member in members { is_valid(member, dimensions, nesting + 1) }
     :circular_string(arcs) => is_arcs(arcs, dimensions)
     :compound_curve(pieces) => is_compound(pieces, dimensions)
+    :curve_polygon(rings) => is_curve_polygon(rings, dimensions)
     :multi_curve(curves) => every curve in curves { is_curve(curve, dimensions) }
   }
 }
@@ -184,6 +230,32 @@ pub spec fn is_polygon(rings: [List<Point>], dimensions: Dimensions) -> Bool {
 
 pub spec fn is_ring(ring: [Point], dimensions: Dimensions) -> Bool {
   ring.size >= 4 and is_same_spot(ring[0], ring[ring.size - 1]) and all_have(ring, dimensions)
+}
+
+pub spec fn is_curve_polygon(rings: [Curve], dimensions: Dimensions) -> Bool {
+  every ring in rings { is_curve_ring(ring, dimensions) }
+}
+
+pub spec fn is_curve_ring(ring: Curve, dimensions: Dimensions) -> Bool {
+  match ring {
+    :line_string(line) => is_ring(line, dimensions)
+    :circular_string(arcs) =>
+      is_arcs(arcs, dimensions) and arcs.size > 0 and is_same_spot(arcs[0], arcs[arcs.size - 1])
+    :compound_curve(pieces) => is_compound(pieces, dimensions)
+      and is_loop(pieces)
+      and (has_arc(pieces) or point_count(pieces) >= 4)
+  }
+}
+
+pub spec fn is_loop(pieces: [Piece]) -> Bool {
+  pieces.size > 0 and is_joined(pieces[pieces.size - 1], pieces[0])
+}
+
+pub spec fn has_arc(pieces: [Piece]) -> Bool { pieces.any(piece => piece is :circular_string(_)) }
+
+// Each joint is counted once.
+pub spec fn point_count(pieces: [Piece]) -> Int {
+  if pieces.is_empty() { 0 } else { 1 + pieces.sum(piece => points_of(piece).size - 1) }
 }
 
 pub spec fn is_curve(curve: Curve, dimensions: Dimensions) -> Bool {

@@ -24,6 +24,7 @@ pub spec fn tree_for(geometry: Geometry, dimensions: Dimensions) -> Node {
       :shape(:collection, label, :list(members.map(member => tree_for(member, dimensions))))
     :circular_string(arcs) => :shape(:circular_string, label, arcs.tree(dimensions))
     :compound_curve(pieces) => :shape(:compound_curve, label, pieces.tree(dimensions))
+    :curve_polygon(rings) => :shape(:curve_polygon, label, rings.tree(dimensions))
     :multi_curve(curves) => :shape(:multi_curve, label, curves.tree(dimensions))
   }
 }

@@ -110,6 +110,7 @@ pub spec fn is_geometry(node: Node, geometry: Geometry) -> Bool {
       and every index in 0..members.size { is_geometry(items[index], members[index]) }
     :circular_string(arcs) => kind == :circular_string and arcs.is_described_by(body)
     :compound_curve(pieces) => kind == :compound_curve and pieces.is_described_by(body)
+    :curve_polygon(rings) => kind == :curve_polygon and rings.is_described_by(body)
     :multi_curve(curves) => kind == :multi_curve and curves.is_described_by(body)
   }
 }
@@ -126,7 +127,7 @@ pub spec fn is_well_nested(node: Node, nesting: Int) -> Bool {
     :multi_polygon => List<List<List<Point>>>.fits(body, nesting)
     :collection => nesting < 100 and every item in items { is_well_nested(item, nesting + 1) }
     :compound_curve => List<Piece>.fits(body, nesting)
-    :multi_curve => List<Curve>.fits(body, nesting)
+    :curve_polygon | :multi_curve => List<Curve>.fits(body, nesting)
   }
 }
 

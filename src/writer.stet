@@ -34,7 +34,7 @@ fn Writer.put_geometry(edit self, geometry: Geometry) {
     :collection(members) => @put_list(members, Writer.put_geometry)
     :circular_string(arcs) => @put_points(arcs)
     :compound_curve(pieces) => @put_list(pieces, Writer.put_piece)
-    :multi_curve(curves) => @put_list(curves, Writer.put_curve)
+    :curve_polygon(curves) | :multi_curve(curves) => @put_list(curves, Writer.put_curve)
   }
 }
 

@@ -157,3 +157,66 @@ test "a MULTILINESTRING can't have arcs" {
   expect refusal("MULTILINESTRING (CIRCULARSTRING (0 0, 1 1, 2 0))")
     .starts_with("part 1: a MULTILINESTRING can't have a keyword inside it.")
 }
+
+// ## CURVEPOLYGON
+
+test "a ring with an arc needs only 3 points" {
+  ring = each("CIRCULARSTRING (0 0, 4 0, 0 0)", "COMPOUNDCURVE (CIRCULARSTRING (0 0, 4 0, 0 0))")
+  expect outcome("CURVEPOLYGON ({ring})") == "CURVEPOLYGON ({ring})"
+}
+
+test "a ring without an arc needs 4, counting each joint once" {
+  (ring, count) = each(
+    ("COMPOUNDCURVE ((0 0, 4 0), (4 0, 0 0))", 3),
+    ("COMPOUNDCURVE ((0 0, 4 0, 0 0))", 3),
+    ("COMPOUNDCURVE ((0 0, 4 0))", 2),
+    ("(0 0, 4 0, 0 0)", 3),
+    ("LINESTRING (0 0, 4 0)", 2),
+    ("(0 0)", 1),
+    ("EMPTY", 0),
+    ("CIRCULARSTRING EMPTY", 0),
+    ("COMPOUNDCURVE EMPTY", 0),
+  )
+  expect refusal("CURVEPOLYGON ({ring})")
+    == "ring 1: a ring needs at least 4 points, but this has {count}"
+  expect refusal("CURVEPOLYGON (COMPOUNDCURVE ((0 0, 4 0), (4 0, 4 3), (4 3, 0 0)))") == "accepted"
+}
+
+test "a curved ring has to end at the same height, but not at the same measure" {
+  ring = "COMPOUNDCURVE (CIRCULARSTRING (0 0 0, 2 2 1, 4 0 2), (4 0 2, 0 0 3))"
+  expect parse("CURVEPOLYGON M ({ring})").dimensions == :xym
+  expect outcome("CURVEPOLYGON Z ({ring})")
+    == "ring 1, piece 2, point 2: the ring starts at (0 0 0), but ends at (0 0 3)"
+}
+
+test "an unclosed ring is blamed on its last point, even if it's also a point short" {
+  expect outcome("CURVEPOLYGON (CIRCULARSTRING (0 0, 2 2, 4 0))")
+    == "ring 1, point 3: the ring starts at (0 0), but ends at (4 0)"
+  expect outcome("CURVEPOLYGON (COMPOUNDCURVE ((0 0, 4 0), (4 0, 4 3)))")
+    == "ring 1, piece 2, point 2: the ring starts at (0 0), but ends at (4 3)"
+}
+
+test "the faults of an open ring's pieces come first, and are placed in the text as given" {
+  (ring, message_start) = each(
+    ("CIRCULARSTRING (0 0, 2 2, 4 0, 2 -2)", "ring 1: a CIRCULARSTRING needs an odd number"),
+    ("CIRCULARSTRING (0 0, 2 2 2, 4 0)", "ring 1, point 2: this is XYZ"),
+    ("CIRCULARSTRING (0 0 0, 2 2 2, 4 0 0), LINESTRING M EMPTY", "ring 1, point 1: this is XYZ"),
+    ("COMPOUNDCURVE (CIRCULARSTRING (0 0, 2 2, 4 0), (4 0))", "ring 1, piece 2: a line needs"),
+    ("COMPOUNDCURVE (CIRCULARSTRING (0 0, 2 2, 4 0), EMPTY)", "ring 1, piece 2: a line needs"),
+    ("COMPOUNDCURVE ((0 0, 4 0), CIRCULARSTRING (4 0, 4 3))", "ring 1, piece 2: a CIRCULARSTRING"),
+    ("COMPOUNDCURVE ((0 0, 4 0), (4 1, 4 3))", "ring 1, piece 2, point 1: the piece before"),
+  )
+  expect refusal("CURVEPOLYGON ({ring})").starts_with(message_start)
+}
+
+test "a ring's missing parentheses are explained" {
+  expect refusal("CURVEPOLYGON (0 0, 4 0, 4 3, 0 0)")
+    == "ring 1: a CURVEPOLYGON needs 2 pairs of parentheses here, but has 1. Write it like"
+      + " CURVEPOLYGON ((0 0, 9 0, 9 9, 0 0), CIRCULARSTRING (5 2, 7 2, 5 2)) (line 1, column 15)"
+}
+
+test "any other ring is told what's allowed" {
+  expect refusal("CURVEPOLYGON (POLYGON ((0 0, 4 0, 4 3, 0 0)))")
+    == "ring 1: expected a ring, which may be a line, a CIRCULARSTRING or a COMPOUNDCURVE,"
+      + " but found 'POLYGON' (line 1, column 15)"
+}

@@ -84,7 +84,7 @@ fn kind_without_keywords(tokens: [Text]) -> Kind? {
   depth = open_since_keyword(tokens)
   match try open_kind(tokens) {
     :collection => none
-    :compound_curve | :multi_curve => if depth > 1 { :line_string } else { none }
+    :compound_curve | :curve_polygon | :multi_curve => if depth > 1 { :line_string } else { none }
     kind => if depth > 0 { kind } else { none }
   }
 }

@@ -20,6 +20,10 @@ pub type Way = straight(Spot, List<Spot>) | bent(Bend)
 pub data Route { start: Spot, legs: List<Leg> }
 pub type Track = line(Path?) | arcs((Spot, Bend)?) | compound(Route)
 
+// A ring, which goes back to its start by way of the last spots that are given here.
+pub type Circuit = line(Loop) | arcs(Spot, List<Arc>, Spot) | compound(Route, Finish)
+pub type Finish = arc(Spot) | line(Spot, Spot) | arc_and_line(Arc)
+
 pub type Sketch =
   | point(Spot?)
   | line_string(Path?)
@@ -30,6 +34,7 @@ pub type Sketch =
   | collection(List<Sketch>)
   | circular_string((Spot, Bend)?)
   | compound_curve(Route)
+  | curve_polygon(List<Circuit>)
   | multi_curve(List<Track>)
 
 fn Number.coordinate(self) -> Coordinate {
@@ -93,6 +98,28 @@ fn curve_of(track: Track, dimensions: Dimensions) -> Curve {
   }
 }
 
+fn ring_of(circuit: Circuit, dimensions: Dimensions) -> Curve {
+  match circuit {
+    :line(ring) => :line_string(polygon_of([ring], dimensions)[0])
+    :arcs(start, arcs, along) => {
+      all = arcs + [Arc { along, end: start }]
+      :circular_string(arcs_of((start, Bend { first: all[0], rest: all[1..] }), dimensions))
+    }
+    :compound(route, finish) => {
+      legs = finish.ways(route.start).map(way => Leg { measure: route.start.m, way })
+      :compound_curve(pieces_of(Route { ..route, legs: route.legs + legs }, dimensions))
+    }
+  }
+}
+
+fn Finish.ways(self, end: Spot) -> List<Way> {
+  match self {
+    :arc(along) => [:bent(Bend { first: Arc { along, end }, rest: [] })]
+    :line(first, second) => [:straight(first, [second, end])]
+    :arc_and_line(arc) => [:bent(Bend { first: arc, rest: [] }), :straight(end, [])]
+  }
+}
+
 pub fn geometry_of(sketch: Sketch, dimensions: Dimensions) -> Geometry {
   match sketch {
     :point(spot) => :point(spot?.point(dimensions))
@@ -104,6 +131,7 @@ pub fn geometry_of(sketch: Sketch, dimensions: Dimensions) -> Geometry {
     :collection(members) => :collection(members.map(member => geometry_of(member, dimensions)))
     :circular_string(arcs) => :circular_string(arcs_of(arcs, dimensions))
     :compound_curve(route) => :compound_curve(pieces_of(route, dimensions))
+    :curve_polygon(rings) => :curve_polygon(rings.map(ring => ring_of(ring, dimensions)))
     :multi_curve(tracks) => :multi_curve(tracks.map(track => curve_of(track, dimensions)))
   }
 }

@@ -58,6 +58,7 @@ fn Speller.geometry(edit self, geometry: Geometry, place: Place, is_under_label:
     })
     :circular_string(arcs) => @points(arcs, place)
     :compound_curve(pieces) => @pieces(pieces, place, is_under_label or is_labeled)
+    :curve_polygon(rings) => @curve_polygon(rings, place, is_under_label or is_labeled)
     :multi_curve(curves) => @parts(curves.size, place, (edit speller, index, part) => {
       speller.member(as_geometry(curves[index]), part, is_under_label or is_labeled)
     })
@@ -65,7 +66,7 @@ fn Speller.geometry(edit self, geometry: Geometry, place: Place, is_under_label:
 }
 
 fn has_keywords_inside(geometry: Geometry) -> Bool {
-  geometry.kind() is :collection | :compound_curve | :multi_curve
+  geometry.kind() is :collection | :compound_curve | :curve_polygon | :multi_curve
 }
 
 fn as_geometry(curve: Curve) -> Geometry {
@@ -83,6 +84,13 @@ fn Speller.member(edit self, member: Geometry, place: Place, is_under_label: Boo
     :line_string(line) if is_bare => @points(line, place)
     else => @geometry(member, place, is_under_label)
   }
+}
+
+fn Speller.curve_polygon(edit self, rings: [Curve], place: Place, is_under_label: Bool) {
+  places = List.filled_by(rings.size, index => Place { ..place, ring: index + 1 })
+  @list(places, place, (edit speller, index, ring) => {
+    speller.member(as_geometry(rings[index]), ring, is_under_label)
+  })
 }
 
 fn Speller.pieces(edit self, pieces: [Piece], place: Place, is_under_label: Bool) {
