@@ -22,8 +22,8 @@ pub proof fn parse_repairing_accepts(text: Str, dimensions: Dimensions, geometry
   require spells(text, dimensions, geometry), is_repairable(geometry, dimensions, 0)
   claim parse_repairing(text) returns repaired
     and repaired.shape.dimensions == dimensions
-    and is_repaired(geometry, repaired.shape.geometry)
-    and repaired.repairs.map(report_of) == reports_due(geometry)
+    and is_repaired(geometry, repaired.shape.geometry, dimensions)
+    and repaired.repairs.map(report_of) == reports_due(geometry, dimensions)
 
   draft_is_read(text, dimensions, geometry)
 }

@@ -59,7 +59,8 @@ pub fn parse(text: Str) -> Shape fails Error {
 }
 
 // Like `parse`, but closes each unclosed ring by repeating its first point, and lists those repairs
-// in the order of the text. Every other fault is still refused.
+// in the order of the text. A ring that ends in an arc gets a new straight piece for that point.
+// Every other fault is still refused.
 pub fn parse_repairing(text: Str) -> Repaired fails Error {
   claim terminates
   claim never panics except ["deep recursion"]
@@ -69,15 +70,16 @@ pub fn parse_repairing(text: Str) -> Repaired fails Error {
   claim if succeeds {
     reader.read_draft(text) returns read
       and result.shape.dimensions == read.dimensions
-      and repairs.is_repaired(read.geometry, result.shape.geometry)
-      and result.repairs.size == repairs.open_ring_count(read.geometry)
-      and result.repairs.map(repairs.report_of) == repairs.reports_due(read.geometry)
+      and repairs.is_repaired(read.geometry, result.shape.geometry, read.dimensions)
+      and result.repairs.size == repairs.open_ring_count(read.geometry, read.dimensions)
+      and result.repairs.map(repairs.report_of)
+        == repairs.reports_due(read.geometry, read.dimensions)
   }
 
   // A fault in the shape is the first one that repair leaves.
   claim if reader.read_draft(text) returns read and fails error {
     any closed: Geometry {
-      repairs.is_repaired(read.geometry, closed)
+      repairs.is_repaired(read.geometry, closed, read.dimensions)
         and faults.is_first_in(closed, read.dimensions, 0, error)
     }
   }
@@ -89,7 +91,7 @@ pub fn parse_repairing(text: Str) -> Repaired fails Error {
 
   var draft = reader.read_draft(text)
   spec before = draft.geometry
-  made = repairs.close_rings(edit draft.geometry)
+  made = repairs.close_rings(edit draft.geometry, draft.dimensions)
   proof repairs.repair_makes_valid(before, draft.geometry, draft.dimensions, 0)
   proof repairs.valid_needs_no_repair(before, draft.geometry, draft.dimensions, 0)
   Repaired { shape: Shape.new(draft.dimensions, take draft.geometry), repairs: made }

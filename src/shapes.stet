@@ -25,6 +25,14 @@ pub fn Shape.new(dimensions: Dimensions, take geometry: Geometry) -> Shape fails
   Shape { dimensions, geometry }
 }
 
+// Whether the first fault of a ring is that it's unclosed, so that its pieces have none.
+pub fn is_only_unclosed(ring: Curve, dimensions: Dimensions) -> Bool {
+  claim result == is_open_curve(ring, dimensions)
+
+  check_curve_ring(ring, dimensions) catch error { return error.problem is :unclosed_ring(_, _) }
+  false
+}
+
 // `nesting` is the number of collections around this geometry.
 fn check_geometry(geometry: Geometry, dimensions: Dimensions, nesting: Size) fails Error {
   claim succeeds == is_valid(geometry, dimensions, nesting)
@@ -244,6 +252,15 @@ pub spec fn is_curve_ring(ring: Curve, dimensions: Dimensions) -> Bool {
     :compound_curve(pieces) => is_compound(pieces, dimensions)
       and is_loop(pieces)
       and (has_arc(pieces) or point_count(pieces) >= 4)
+  }
+}
+
+// Whether a curve is valid, has 3 or more points, and doesn't end where it starts.
+pub spec fn is_open_curve(ring: Curve, dimensions: Dimensions) -> Bool {
+  is_curve(ring, dimensions) and match ring {
+    :line_string(points) | :circular_string(points) =>
+      points.size >= 3 and not is_same_spot(points[0], points[points.size - 1])
+    :compound_curve(pieces) => point_count(pieces) >= 3 and not is_loop(pieces)
   }
 }
 

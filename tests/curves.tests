@@ -220,3 +220,49 @@ test "any other ring is told what's allowed" {
     == "ring 1: expected a ring, which may be a line, a CIRCULARSTRING or a COMPOUNDCURVE,"
       + " but found 'POLYGON' (line 1, column 15)"
 }
+
+// ## Repair
+
+// Returns the repaired shape's text, and then its reports.
+fn repaired(text: Str) -> List<Text> {
+  result = parse_repairing(text)
+  [write(result.shape)] + result.repairs.map(repair => "{repair}")
+}
+
+test "a lone CIRCULARSTRING is closed by a straight piece" {
+  expect repaired("CURVEPOLYGON (CIRCULARSTRING (0 0, 2 2, 4 0))") == [
+    "CURVEPOLYGON (COMPOUNDCURVE (CIRCULARSTRING (0 0, 2 2, 4 0), (4 0, 0 0)))",
+    "ring 1, piece 2, point 2: added (0 0) to close the ring",
+  ]
+}
+
+test "so is a COMPOUNDCURVE that ends in an arc, and each end keeps its measure" {
+  pieces = "(0 0 1, 4 0 2), CIRCULARSTRING M (4 0 3, 6 2 4, 4 4 5)"
+  expect repaired("CURVEPOLYGON M (COMPOUNDCURVE ({pieces}))") == [
+    "CURVEPOLYGON M (COMPOUNDCURVE M ({pieces}, (4 4 5, 0 0 1)))",
+    "ring 1, piece 3, point 2: added (0 0 1) to close the ring",
+  ]
+}
+
+test "a ring that ends in a line gets its first point added to that line" {
+  text = "CURVEPOLYGON (COMPOUNDCURVE (CIRCULARSTRING (0 0, 2 2, 4 0), (4 0, 4 -3)))"
+  expect outcome(text) == "ring 1, piece 2, point 2: the ring starts at (0 0), but ends at (4 -3)"
+  expect repaired(text) == [
+    "CURVEPOLYGON (COMPOUNDCURVE (CIRCULARSTRING (0 0, 2 2, 4 0), (4 0, 4 -3, 0 0)))",
+    "ring 1, piece 2, point 3: added (0 0) to close the ring",
+  ]
+}
+
+test "3 points without an arc are enough to repair" {
+  expect repaired("CURVEPOLYGON ((0 0, 4 0, 4 3), COMPOUNDCURVE ((2 1, 3 1), (3 1, 3 2)))") == [
+    "CURVEPOLYGON ((0 0, 4 0, 4 3, 0 0), COMPOUNDCURVE ((2 1, 3 1), (3 1, 3 2, 2 1)))",
+    "ring 1, point 4: added (0 0) to close the ring",
+    "ring 2, piece 2, point 3: added (2 1) to close the ring",
+  ]
+}
+
+test "a curve that isn't a ring is left open" {
+  arcs = "CIRCULARSTRING (0 0, 2 2, 4 0)"
+  text = "GEOMETRYCOLLECTION ({arcs}, COMPOUNDCURVE ({arcs}), MULTICURVE ({arcs}))"
+  expect repaired(text) == [text]
+}

@@ -106,17 +106,23 @@ fn ring_of(circuit: Circuit, dimensions: Dimensions) -> Curve {
       :circular_string(arcs_of((start, Bend { first: all[0], rest: all[1..] }), dimensions))
     }
     :compound(route, finish) => {
-      legs = finish.ways(route.start).map(way => Leg { measure: route.start.m, way })
-      :compound_curve(pieces_of(Route { ..route, legs: route.legs + legs }, dimensions))
+      :compound_curve(
+        pieces_of(Route { ..route, legs: route.legs + finish.legs(route.start) }, dimensions)
+      )
     }
   }
 }
 
-fn Finish.ways(self, end: Spot) -> List<Way> {
+fn Finish.legs(self, end: Spot) -> List<Leg> {
   match self {
-    :arc(along) => [:bent(Bend { first: Arc { along, end }, rest: [] })]
-    :line(first, second) => [:straight(first, [second, end])]
-    :arc_and_line(arc) => [:bent(Bend { first: arc, rest: [] }), :straight(end, [])]
+    :arc(along) => [
+      Leg { measure: end.m, way: :bent(Bend { first: Arc { along, end }, rest: [] }) },
+    ]
+    :line(first, second) => [Leg { measure: end.m, way: :straight(first, [second, end]) }]
+    :arc_and_line(arc) => [
+      Leg { measure: end.m, way: :bent(Bend { first: arc, rest: [] }) },
+      Leg { measure: arc.end.m, way: :straight(end, []) },
+    ]
   }
 }
 

@@ -15,7 +15,8 @@ type Speller {
   leaves_rings_open: Bool = false,
   tokens: List<Token> = [],
   has_label: Bool = false,
-  repairs: List<Repair> = [],  // One for each ring that was left open.
+  repairs: List<Repair> = [],   // One for each ring that was left open.
+  open_ends: List<Place> = [],  // The last point of each of those.
 }
 
 fn toss() -> Bool { Sim.below(2) == 1 }
@@ -89,9 +90,46 @@ fn Speller.member(edit self, member: Geometry, place: Place, is_under_label: Boo
 fn Speller.curve_polygon(edit self, rings: [Curve], place: Place, is_under_label: Bool) {
   places = List.filled_by(rings.size, index => Place { ..place, ring: index + 1 })
   @list(places, place, (edit speller, index, ring) => {
-    speller.member(as_geometry(rings[index]), ring, is_under_label)
+    spelled = speller.maybe_opened(rings[index], ring)
+    speller.member(as_geometry(spelled), ring, is_under_label)
+    if spelled != rings[index] { speller.note_open_end() }
   })
 }
+
+// May undo what a repair would do to close this ring.
+fn Speller.maybe_opened(edit self, ring: Curve, place: Place) -> Curve {
+  if not (@leaves_rings_open and toss()) { return ring }
+  match ring {
+    :line_string(line) if is_apart(line[line.size - 2], line[0]) => {
+      @repairs.push(Repair { place: Place { ..place, point: line.size }, added: line[0] })
+      :line_string(line[..line.size - 1])
+    }
+    :compound_curve(pieces) => {
+      :line_string(line) = pieces[pieces.size - 1] else return ring
+      start = pieces[0].points()[0]
+      if not is_apart(line[line.size - 2], start) { return ring }
+
+      // A sketch's last line only has 2 points if it follows an arc.
+      var kept = copy pieces[..pieces.size - 1]
+      if line.size > 2 { kept.push(:line_string(line[..line.size - 1])) }
+
+      added = Place { ..place, piece: pieces.size, point: line.size }
+      @repairs.push(Repair { place: added, added: start })
+      if kept is [:circular_string(arcs)] and toss() {
+        :circular_string(arcs)
+      } else {
+        :compound_curve(kept)
+      }
+    }
+    else => ring
+  }
+}
+
+fn Speller.note_open_end(edit self) {
+  @open_ends.push(@tokens.last_where(token => token.is_point)?.place else panic("no point"))
+}
+
+fn is_apart(a: Point, b: Point) -> Bool { Point { ..a, m: none } != Point { ..b, m: none } }
 
 fn Speller.pieces(edit self, pieces: [Piece], place: Place, is_under_label: Bool) {
   places = List.filled_by(pieces.size, index => Place { ..place, piece: index + 1 })
@@ -115,11 +153,12 @@ fn Speller.polygon(edit self, rings: [List<Point>], place: Place) {
 }
 
 fn Speller.ring(edit self, ring: [Point], place: Place) {
-  would_be_open = Point { ..ring[ring.size - 2], m: none } != Point { ..ring[0], m: none }
+  would_be_open = is_apart(ring[ring.size - 2], ring[0])
   if not (@leaves_rings_open and would_be_open and toss()) { return @points(ring, place) }
 
   @repairs.push(Repair { place: Place { ..place, point: ring.size }, added: ring[0] })
   @points(ring[..ring.size - 1], place)
+  @note_open_end()
 }
 
 fn Speller.points(edit self, points: [Point], place: Place) {
@@ -226,5 +265,5 @@ test "each open ring is refused, or reported in full" (sketch: Sketch, dimension
   first = speller.repairs.first() else return
   error = refusal(text) else panic("accepted")
   expect error.problem is :unclosed_ring(start, _) and start == first.added
-  expect error.place == Place { ..first.place, point: first.place.point.map(added => added - 1) }
+  expect error.place == speller.open_ends[0]
 }
