@@ -26,6 +26,7 @@ pub type Line = geometry.Line
 pub type Arcs = geometry.Arcs
 pub type Piece = geometry.Piece
 pub type Curve = geometry.Curve
+pub type Surface = geometry.Surface
 pub type Point = points.Point
 pub type Coordinate = points.Coordinate
 pub type Dimensions = points.Dimensions

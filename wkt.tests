@@ -74,6 +74,7 @@ const bodies: List<(Kind, Text)> = [
   (:compound_curve, "((#, #), CIRCULARSTRING (#, #, #), LINESTRING (#, #))"),
   (:curve_polygon, "((#, #, #, #), COMPOUNDCURVE (CIRCULARSTRING (#, #, #), (#, #)))"),
   (:multi_curve, "((#, #), CIRCULARSTRING (#, #, #), COMPOUNDCURVE ((#, #)))"),
+  (:multi_surface, "(((#, #, #, #)), CURVEPOLYGON (CIRCULARSTRING (#, #, #)))"),
 ]
 
 test "a label reaches the points of every kind, from its keyword or from a collection" {
@@ -275,6 +276,7 @@ test "every wrong depth is counted" {
     ("COMPOUNDCURVE", "0 0, 1 1", [2, 2]),
     ("CURVEPOLYGON", "0 0, 4 0, 4 3, 0 0", [2, 2]),
     ("MULTICURVE", "0 0, 1 1", [2, 2]),
+    ("MULTISURFACE", "0 0, 4 0, 4 3, 0 0", [3, 3]),
   )
   depth = each(0..6)
   text = "{keyword} {"(".repeat(depth)}{points}{")".repeat(depth)}"

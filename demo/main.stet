@@ -9,6 +9,7 @@ const survey = """
   GEOMETRYCOLLECTION(POINT(51.477811111111111111 -0.001475 46), MULTIPOINT EMPTY)
   MULTIPOLYGON((0 0, 4 0, 4 3, 0 0))
   MULTILINESTRING((0 0, 1 1), (2 2, 3 3 3))
+  CURVEPOLYGON(CIRCULARSTRING(0 0, 2 2, 4 0))
   """
 
 fn describe(geometry: Geometry) -> Text {
@@ -25,6 +26,7 @@ fn describe(geometry: Geometry) -> Text {
     :compound_curve(pieces) => "a curve of {pieces.size.with_noun("piece", "pieces")}"
     :curve_polygon(rings) => "a curved plot with {(rings.size - 1).with_noun("hole", "holes")}"
     :multi_curve(parts) => "{parts.size} curves"
+    :multi_surface(parts) => "{parts.size} plots"
   }
 }
 

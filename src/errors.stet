@@ -39,6 +39,7 @@ pub table Expected | description: Str {
   piece            | "a piece, which may be a line or a CIRCULARSTRING"
   curve_ring       | "a ring, which may be a line, a CIRCULARSTRING or a COMPOUNDCURVE"
   curve_part       | "a part, which may be a line, a CIRCULARSTRING or a COMPOUNDCURVE"
+  surface_part     | "a part, which may be a polygon or a CURVEPOLYGON"
 }
 
 // A part, a ring, a piece or a point of a shape. Each is counted from 1, and ring 1 is the outline.

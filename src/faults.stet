@@ -2,11 +2,11 @@
 // into the geometry, and asks that its problem is really there and that all before it is valid.
 
 import ./errors { Error, Place }
-import ./geometry { Curve, Geometry, Piece, Ring }
+import ./geometry { Curve, Geometry, Piece, Ring, Surface }
 import ./points { Dimensions, Point }
 import ./shapes {
   all_have, has_arc, is_arcs, is_compound, is_curve, is_curve_ring, is_line, is_lone_point, is_loop,
-  is_piece, is_polygon, is_ring, is_same_spot, is_valid, point_count, points_of,
+  is_piece, is_polygon, is_ring, is_same_spot, is_surface, is_valid, point_count, points_of,
 }
 
 pub spec fn is_first_in(
@@ -38,6 +38,16 @@ pub spec fn is_first_in(
     :multi_curve(curves) => part_index(error, curves.size) is some(index)
       and is_in_curve(curves[index], dimensions, without_part(error))
       and every curve in curves[..index] { is_curve(curve, dimensions) }
+    :multi_surface(parts) => part_index(error, parts.size) is some(index)
+      and is_in_surface(parts[index], dimensions, without_part(error))
+      and every part in parts[..index] { is_surface(part, dimensions) }
+  }
+}
+
+pub spec fn is_in_surface(surface: Surface, dimensions: Dimensions, error: Error) -> Bool {
+  match surface {
+    :polygon(rings) => is_in_polygon(rings, dimensions, error)
+    :curve_polygon(rings) => is_in_curve_polygon(rings, dimensions, error)
   }
 }
 

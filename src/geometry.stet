@@ -18,6 +18,9 @@ pub type Piece = line_string(Line) | circular_string(Arcs)
 
 pub type Curve = line_string(Line) | circular_string(Arcs) | compound_curve(List<Piece>)
 
+// Each has its outline, and then any holes.
+pub type Surface = polygon(Polygon) | curve_polygon(List<Curve>)
+
 // EMPTY is an empty list, or none for a point.
 pub type Geometry =
   | point(Point?)
@@ -31,6 +34,7 @@ pub type Geometry =
   | compound_curve(List<Piece>)
   | curve_polygon(List<Curve>)  // The outline, and then any holes.
   | multi_curve(List<Curve>)
+  | multi_surface(List<Surface>)
 
 // Which case a Geometry is, and how it's written. `depth` is how many pairs of parentheses go
 // around its points, or a collection's members. A member with a keyword counts its own.
@@ -46,6 +50,7 @@ pub table Kind      | keyword: Str         | depth: Int | example: Str {
   compound_curve    | "COMPOUNDCURVE"      | 2          | "((0 0, 2 0), CIRCULARSTRING (2 0, 3 1, 4 0))"
   curve_polygon     | "CURVEPOLYGON"       | 2          | "((0 0, 9 0, 9 9, 0 0), CIRCULARSTRING (5 2, 7 2, 5 2))"
   multi_curve       | "MULTICURVE"         | 2          | "((0 0, 4 3), CIRCULARSTRING (0 0, 2 2, 4 0))"
+  multi_surface     | "MULTISURFACE"       | 3          | "(((0 0, 4 0, 4 3, 0 0)), CURVEPOLYGON (CIRCULARSTRING (5 0, 7 0, 5 0)))"
 }
 
 pub fn Geometry.kind(self) -> Kind {
@@ -61,6 +66,7 @@ pub fn Geometry.kind(self) -> Kind {
     :compound_curve(_) => :compound_curve
     :curve_polygon(_) => :curve_polygon
     :multi_curve(_) => :multi_curve
+    :multi_surface(_) => :multi_surface
   }
 }
 

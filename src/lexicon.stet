@@ -89,6 +89,7 @@ pub spec fn keyword_named(word: [u8]) -> (Kind, Dimensions?)? {
     else keyword_if(word, "COMPOUNDCURVE", :compound_curve)
     else keyword_if(word, "CURVEPOLYGON", :curve_polygon)
     else keyword_if(word, "MULTICURVE", :multi_curve)
+    else keyword_if(word, "MULTISURFACE", :multi_surface)
 }
 
 spec fn keyword_if(word: [u8], keyword: [u8], kind: Kind) -> (Kind, Dimensions?)? {

@@ -1,7 +1,7 @@
 // Reads text into a geometry, by recursive descent. The rules of a shape are left to `Shape.new`.
 
 import ./errors { Error, Expected, Level }
-import ./geometry { Curve, Geometry, Kind, Piece, Polygon, max_nesting }
+import ./geometry { Curve, Geometry, Kind, Piece, Polygon, Surface, max_nesting }
 import ./lexicon
 import ./meaning
 import ./points { Coordinate, Dimensions, Point, from_numbers }
@@ -109,6 +109,8 @@ fn Reader.geometry(edit self, outer_label: Dimensions?, nesting: Size) -> Geomet
     :curve_polygon => :curve_polygon(@curve_polygon(scope))
     :multi_curve =>
       :multi_curve(@list(scope, :part, (edit reader, inner) => reader.curve(inner, :curve_part)))
+    :multi_surface =>
+      :multi_surface(@list(scope, :part, (edit reader, inner) => reader.surface(inner)))
   }
 }
 
@@ -168,6 +170,24 @@ fn label_named(word: Str) -> Dimensions? {
 
   if word.is_empty() { return none }
   Dimensions.all.first_where(dimensions => word.equals_no_case_ascii(dimensions.label))
+}
+
+fn Reader.surface(edit self, scope: Scope) -> Surface fails Error {
+  proved require scope.depth + 2 == scope.kind.depth
+  claim @tokens.remaining() <= old @tokens.remaining()
+  claim if (old self).is_at<Surface>(scope.label, scope.nesting) { succeeds }
+  claim if succeeds {
+    node_at(old @rest(), scope.label) is some(found)
+      and @has_read(old self, found)
+      and Item.is_described_by(result, found.node)
+  }
+
+  match next_kind(@tokens) {
+    none if is_at_bare_member(@tokens) => :polygon(@polygon(scope))
+    some(:polygon) => :polygon(@polygon(@enter(scope.label, scope.nesting)))
+    some(:curve_polygon) => :curve_polygon(@curve_polygon(@enter(scope.label, scope.nesting)))
+    else => fail @tokens.unexpected(:surface_part)
+  }
 }
 
 fn Reader.curve_polygon(edit self, scope: Scope) -> List<Curve> fails Error {
@@ -420,5 +440,6 @@ fn reject_keyword(tokens: Tokens, scope: Scope) fails Error {
 // Some kinds do have keywords inside them, but not inside a member that has none of its own.
 table innermost_kind(kind: Kind) -> Kind {
   :compound_curve or :curve_polygon or :multi_curve => :line_string
-  else => kind
+  :multi_surface => :polygon
+  else           => kind
 }

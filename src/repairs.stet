@@ -1,7 +1,7 @@
 // Closes rings that don't end where they start.
 
 import ./errors { Level, Place }
-import ./geometry { Curve, Geometry, Piece, Polygon, Ring, needs_closing }
+import ./geometry { Curve, Geometry, Piece, Polygon, Ring, Surface, needs_closing }
 import ./points { Dimensions, Point }
 import ./shapes {
   all_have, is_curve_ring, is_only_unclosed, is_open_curve, is_ring, is_same_spot, is_valid,
@@ -28,6 +28,8 @@ pub fn close_rings(edit geometry: Geometry, dimensions: Dimensions) -> List<Repa
     :collection(members) =>
       repair_each(edit members, :part, (edit member) => close_rings(edit member, dimensions))
     :curve_polygon(rings) => close_curve_polygon(edit rings, dimensions)
+    :multi_surface(parts) =>
+      repair_each(edit parts, :part, (edit part) => close_surface(edit part, dimensions))
     :point(_)
       | :line_string(_)
       | :multi_point(_)
@@ -35,6 +37,17 @@ pub fn close_rings(edit geometry: Geometry, dimensions: Dimensions) -> List<Repa
       | :circular_string(_)
       | :compound_curve(_)
       | :multi_curve(_) => []
+  }
+}
+
+fn close_surface(edit surface: Surface, dimensions: Dimensions) -> List<Repair> {
+  claim is_repaired_surface(old surface, surface, dimensions)
+  claim result.size == open_rings_of(old surface, dimensions)
+  claim result.map(report_of) == surface_reports(old surface, dimensions)
+
+  match edit surface {
+    :polygon(rings) => close_polygon(edit rings)
+    :curve_polygon(rings) => close_curve_polygon(edit rings, dimensions)
   }
 }
 
@@ -141,7 +154,20 @@ pub spec fn is_repaired(before: Geometry, after: Geometry, dimensions: Dimension
       and every index in 0..members.size { is_repaired(members[index], closed[index], dimensions) }
     :curve_polygon(rings) =>
       after is :curve_polygon(closed) and is_repaired_curve_polygon(rings, closed, dimensions)
+    :multi_surface(parts) => after is :multi_surface(closed)
+      and closed.size == parts.size
+      and every index in 0..parts.size {
+        is_repaired_surface(parts[index], closed[index], dimensions)
+      }
     else => after == before
+  }
+}
+
+pub spec fn is_repaired_surface(before: Surface, after: Surface, dimensions: Dimensions) -> Bool {
+  match before {
+    :polygon(rings) => after is :polygon(closed) and is_repaired_polygon(rings, closed)
+    :curve_polygon(rings) =>
+      after is :curve_polygon(closed) and is_repaired_curve_polygon(rings, closed, dimensions)
   }
 }
 
@@ -194,7 +220,15 @@ pub spec fn open_ring_count(geometry: Geometry, dimensions: Dimensions) -> Int {
     :multi_polygon(parts) => parts.sum(rings => rings.count(ring => is_open(ring)))
     :collection(members) => members.sum(member => open_ring_count(member, dimensions))
     :curve_polygon(rings) => rings.count(ring => is_open_curve(ring, dimensions))
+    :multi_surface(parts) => parts.sum(part => open_rings_of(part, dimensions))
     else => 0
+  }
+}
+
+spec fn open_rings_of(surface: Surface, dimensions: Dimensions) -> Int {
+  match surface {
+    :polygon(rings) => rings.count(ring => is_open(ring))
+    :curve_polygon(rings) => rings.count(ring => is_open_curve(ring, dimensions))
   }
 }
 
@@ -220,7 +254,15 @@ pub spec fn reports_due(geometry: Geometry, dimensions: Dimensions) -> List<Repo
     :multi_polygon(parts) => numbered(:part, parts.map(rings => polygon_reports(rings)))
     :collection(members) => numbered(:part, members.map(member => reports_due(member, dimensions)))
     :curve_polygon(rings) => curve_polygon_reports(rings, dimensions)
+    :multi_surface(parts) => numbered(:part, parts.map(part => surface_reports(part, dimensions)))
     else => []
+  }
+}
+
+spec fn surface_reports(surface: Surface, dimensions: Dimensions) -> List<Report> {
+  match surface {
+    :polygon(rings) => polygon_reports(rings)
+    :curve_polygon(rings) => curve_polygon_reports(rings, dimensions)
   }
 }
 
@@ -282,7 +324,15 @@ pub spec fn is_repairable(geometry: Geometry, dimensions: Dimensions, nesting: I
     :collection(members) => nesting < 100
       and every member in members { is_repairable(member, dimensions, nesting + 1) }
     :curve_polygon(rings) => is_repairable_curve_polygon(rings, dimensions)
+    :multi_surface(parts) => every part in parts { is_repairable_surface(part, dimensions) }
     else => is_valid(geometry, dimensions, nesting)
+  }
+}
+
+spec fn is_repairable_surface(surface: Surface, dimensions: Dimensions) -> Bool {
+  match surface {
+    :polygon(rings) => is_repairable_polygon(rings, dimensions)
+    :curve_polygon(rings) => is_repairable_curve_polygon(rings, dimensions)
   }
 }
 

@@ -3,8 +3,8 @@
 import ./errors { Error, Level }
 import ./faults
 import ./geometry {
-  Curve, Geometry, Piece, max_nesting, meets, min_arc_points, min_line_points, min_ring_points,
-  needs_closing,
+  Curve, Geometry, Piece, Surface, max_nesting, meets, min_arc_points, min_line_points,
+  min_ring_points, needs_closing,
 }
 import ./points { Dimensions, Point }
 
@@ -53,6 +53,17 @@ fn check_geometry(geometry: Geometry, dimensions: Dimensions, nesting: Size) fai
     :compound_curve(pieces) => check_pieces(pieces, dimensions)
     :curve_polygon(rings) => check_curve_polygon(rings, dimensions)
     :multi_curve(curves) => check_each(curves, :part, curve => check_curve(curve, dimensions))
+    :multi_surface(parts) => check_each(parts, :part, part => check_surface(part, dimensions))
+  }
+}
+
+fn check_surface(surface: Surface, dimensions: Dimensions) fails Error {
+  claim succeeds == is_surface(surface, dimensions)
+  claim if fails error { faults.is_in_surface(surface, dimensions, error) }
+
+  match surface {
+    :polygon(rings) => check_polygon(rings, dimensions)
+    :curve_polygon(rings) => check_curve_polygon(rings, dimensions)
   }
 }
 
@@ -229,6 +240,14 @@ pub spec fn is_valid(geometry: Geometry, dimensions: Dimensions, nesting: Int) -
     :compound_curve(pieces) => is_compound(pieces, dimensions)
     :curve_polygon(rings) => is_curve_polygon(rings, dimensions)
     :multi_curve(curves) => every curve in curves { is_curve(curve, dimensions) }
+    :multi_surface(parts) => every part in parts { is_surface(part, dimensions) }
+  }
+}
+
+pub spec fn is_surface(surface: Surface, dimensions: Dimensions) -> Bool {
+  match surface {
+    :polygon(rings) => is_polygon(rings, dimensions)
+    :curve_polygon(rings) => is_curve_polygon(rings, dimensions)
   }
 }
 

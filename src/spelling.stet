@@ -2,7 +2,7 @@
 
 import type_parts { Optional }
 
-import ./geometry { Curve, Geometry, Piece }
+import ./geometry { Curve, Geometry, Piece, Surface }
 import ./points { Coordinate, Dimensions, Point }
 import ./syntax { Node }
 
@@ -26,6 +26,7 @@ pub spec fn tree_for(geometry: Geometry, dimensions: Dimensions) -> Node {
     :compound_curve(pieces) => :shape(:compound_curve, label, pieces.tree(dimensions))
     :curve_polygon(rings) => :shape(:curve_polygon, label, rings.tree(dimensions))
     :multi_curve(curves) => :shape(:multi_curve, label, curves.tree(dimensions))
+    :multi_surface(parts) => :shape(:multi_surface, label, parts.tree(dimensions))
   }
 }
 
@@ -66,6 +67,15 @@ pub Curve is Written {
       :line_string(line) => line.tree(dimensions)
       :circular_string(arcs) => :shape(:circular_string, label, arcs.tree(dimensions))
       :compound_curve(pieces) => :shape(:compound_curve, label, pieces.tree(dimensions))
+    }
+  }
+}
+
+pub Surface is Written {
+  spec fn tree(self, dimensions: Dimensions) -> Node {
+    match self {
+      :polygon(rings) => rings.tree(dimensions)
+      :curve_polygon(rings) => :shape(:curve_polygon, label_for(dimensions), rings.tree(dimensions))
     }
   }
 }

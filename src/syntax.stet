@@ -3,7 +3,7 @@
 
 import type_parts { Optional }
 
-import ./geometry { Curve, Geometry, Kind, Piece }
+import ./geometry { Curve, Geometry, Kind, Piece, Surface }
 import ./lexicon {
   after_byte, after_word, is_empty_next, keyword_named, label_named, next_byte, next_word,
   number_named,
@@ -112,6 +112,7 @@ pub spec fn is_geometry(node: Node, geometry: Geometry) -> Bool {
     :compound_curve(pieces) => kind == :compound_curve and pieces.is_described_by(body)
     :curve_polygon(rings) => kind == :curve_polygon and rings.is_described_by(body)
     :multi_curve(curves) => kind == :multi_curve and curves.is_described_by(body)
+    :multi_surface(parts) => kind == :multi_surface and parts.is_described_by(body)
   }
 }
 
@@ -128,6 +129,7 @@ pub spec fn is_well_nested(node: Node, nesting: Int) -> Bool {
     :collection => nesting < 100 and every item in items { is_well_nested(item, nesting + 1) }
     :compound_curve => List<Piece>.fits(body, nesting)
     :curve_polygon | :multi_curve => List<Curve>.fits(body, nesting)
+    :multi_surface => List<Surface>.fits(body, nesting)
   }
 }
 
@@ -212,6 +214,24 @@ pub Curve is Item {
     } else {
       Piece.fits(node, nesting)
     }
+  }
+}
+
+pub Surface is Item {
+  spec fn depth() -> Int { 2 }
+
+  spec fn is_described_by(self, node: Node) -> Bool {
+    (kind, body) = member(node, :polygon)
+    match self {
+      :polygon(rings) => kind == :polygon and rings.is_described_by(body)
+      :curve_polygon(rings) => kind == :curve_polygon and rings.is_described_by(body)
+    }
+  }
+
+  spec fn fits(node: Node, nesting: Int) -> Bool {
+    (kind, body) = member(node, :polygon)
+    (kind == :polygon and List<List<Point>>.fits(body, nesting))
+      or (kind == :curve_polygon and List<Curve>.fits(body, nesting))
   }
 }
 

@@ -1,6 +1,6 @@
 // Writes a shape as text.
 
-import ./geometry { Curve, Geometry, Kind, Piece, Polygon }
+import ./geometry { Curve, Geometry, Kind, Piece, Polygon, Surface }
 import ./points { Dimensions, Point }
 import ./shapes { Shape }
 import ./spelling { Written, joined, text_of, tree_for }
@@ -35,12 +35,25 @@ fn Writer.put_geometry(edit self, geometry: Geometry) {
     :circular_string(arcs) => @put_points(arcs)
     :compound_curve(pieces) => @put_list(pieces, Writer.put_piece)
     :curve_polygon(curves) | :multi_curve(curves) => @put_list(curves, Writer.put_curve)
+    :multi_surface(parts) => @put_list(parts, Writer.put_surface)
   }
 }
 
 fn Writer.put_keyword(edit self, kind: Kind) {
   @out.add(kind.keyword)
   @out.add(if @dimensions == :xy { " " } else { " {@dimensions.label} " })
+}
+
+fn Writer.put_surface(edit self, surface: Surface) {
+  claim @has_put(old self, surface)
+
+  match surface {
+    :polygon(rings) => @put_polygon(rings)
+    :curve_polygon(rings) => {
+      @put_keyword(:curve_polygon)
+      @put_list(rings, Writer.put_curve)
+    }
+  }
 }
 
 fn Writer.put_curve(edit self, curve: Curve) {

@@ -2,7 +2,7 @@
 
 import wkt { Error, Geometry, Place, Shape, parse, parse_repairing, write }
 
-import /src/samples { xy }
+import /src/samples { triangle, xy }
 
 // Returns the shape as it's written back, or else the error's message.
 fn outcome(text: Str) -> Text {
@@ -221,6 +221,60 @@ test "any other ring is told what's allowed" {
       + " but found 'POLYGON' (line 1, column 15)"
 }
 
+// ## MULTISURFACE
+
+const parcels = "MULTISURFACE (CURVEPOLYGON (COMPOUNDCURVE ((0 0, 10 0),"
+  + " CIRCULARSTRING (10 0, 14 4, 10 8), (10 8, 0 8, 0 0)), CIRCULARSTRING (4 4, 6 4, 4 4)),"
+  + " ((20 0, 24 0, 24 3, 20 0)))"
+
+test "parcels with arcs are read into typed parts, and written back as given" {
+  outline = wkt.Curve.compound_curve([
+    :line_string([xy(0, 0), xy(10, 0)]),
+    :circular_string([xy(10, 0), xy(14, 4), xy(10, 8)]),
+    :line_string([xy(10, 8), xy(0, 8), xy(0, 0)]),
+  ])
+  expect parse(parcels) == Shape.new(:xy, :multi_surface([
+    :curve_polygon([outline, :circular_string([xy(4, 4), xy(6, 4), xy(4, 4)])]),
+    :polygon([[xy(20, 0), xy(24, 0), xy(24, 3), xy(20, 0)]]),
+  ]))
+  expect outcome(parcels) == parcels
+}
+
+test "a polygon means the same with or without its keyword, and a CURVEPOLYGON stays one" {
+  rings = "((0 0, 4 0, 4 3, 0 0))"
+  text = "MULTISURFACE (POLYGON {rings}, POLYGON EMPTY, CURVEPOLYGON {rings}, CURVEPOLYGON ())"
+  expect parse(text).geometry == :multi_surface([
+    :polygon([triangle()]),
+    :polygon([]),
+    :curve_polygon([:line_string(triangle())]),
+    :curve_polygon([]),
+  ])
+  expect outcome(text) == "MULTISURFACE ({rings}, EMPTY, CURVEPOLYGON {rings}, CURVEPOLYGON EMPTY)"
+}
+
+test "a polygon has no keywords inside it, with or without its own" {
+  expect refusal("MULTISURFACE ({each("", "POLYGON")} (CIRCULARSTRING (0 0, 4 0, 0 0)))")
+    .starts_with("part 1, ring 1: a POLYGON can't have a keyword inside it.")
+}
+
+test "any other part of a MULTISURFACE is told what's allowed" {
+  word = each("LINESTRING", "CIRCULARSTRING", "MULTIPOLYGON", "MULTISURFACE", "TRIANGLE")
+  expect refusal("MULTISURFACE ({word} EMPTY)")
+    == "part 1: expected a part, which may be a polygon or a CURVEPOLYGON,"
+      + " but found '{word}' (line 1, column 15)"
+}
+
+test "triangles, other surfaces and the SRID prefix are refused" {
+  start = each("TRIANGLE", "TIN", "POLYHEDRALSURFACE", "SURFACE", "SRID=4326;CURVEPOLYGON")
+  expect parse("{start} EMPTY") fails Error { problem: :unexpected(:keyword, _), .. }
+}
+
+test "only collections count toward the limit on nesting" {
+  text = "GEOMETRYCOLLECTION (".repeat(100) + parcels + ")".repeat(100)
+  expect outcome(text) == text
+  expect parse("GEOMETRYCOLLECTION ({text})") fails Error { problem: :too_many_collections, .. }
+}
+
 // ## Repair
 
 // Returns the repaired shape's text, and then its reports.
@@ -265,4 +319,12 @@ test "a curve that isn't a ring is left open" {
   arcs = "CIRCULARSTRING (0 0, 2 2, 4 0)"
   text = "GEOMETRYCOLLECTION ({arcs}, COMPOUNDCURVE ({arcs}), MULTICURVE ({arcs}))"
   expect repaired(text) == [text]
+}
+
+test "both kinds of part in a MULTISURFACE are repaired" {
+  parts = "((0 0, 4 0, 4 3)), CURVEPOLYGON (CIRCULARSTRING (0 0, 2 2, 4 0))"
+  expect repaired("GEOMETRYCOLLECTION (MULTISURFACE ({parts}))")[1..] == [
+    "part 1.1, ring 1, point 4: added (0 0) to close the ring",
+    "part 1.2, ring 1, piece 2, point 2: added (0 0) to close the ring",
+  ]
 }

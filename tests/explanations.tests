@@ -10,7 +10,8 @@ import ./sketches { Sketch, geometry_of }
 // What can be put into a text: each sort of token, and words that only start like one.
 const strays: List<Text> = [
   "(", ")", ",", "7", "-.5", "1e99999999999999999999", "EMPTY", "POINT", "MULTIPOLYGON", "Z", "M",
-  "3D", "-", "+x", "...", "POINTS", "?", "LINESTRING", "CIRCULARSTRING", "COMPOUNDCURVE",
+  "3D", "-", "+x", "...", "POINTS", "?", "LINESTRING", "CIRCULARSTRING", "COMPOUNDCURVE", "POLYGON",
+  "CURVEPOLYGON",
 ]
 
 fn tokens_of(shape: Shape) -> List<Text> {
@@ -85,6 +86,7 @@ fn kind_without_keywords(tokens: [Text]) -> Kind? {
   match try open_kind(tokens) {
     :collection => none
     :compound_curve | :curve_polygon | :multi_curve => if depth > 1 { :line_string } else { none }
+    :multi_surface => if depth > 1 { :polygon } else { none }
     kind => if depth > 0 { kind } else { none }
   }
 }

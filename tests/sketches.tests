@@ -1,7 +1,7 @@
 // A Shape can't be generated, so sketches are, and every one of them makes a valid shape.
 
 import decimal { Unbounded }
-import wkt { Coordinate, Curve, Dimensions, Geometry, Piece, Point }
+import wkt { Coordinate, Curve, Dimensions, Geometry, Piece, Point, Surface }
 
 // Up to 38 digits, which is more than a float or an Int holds.
 pub data Number { high: Int, low: u64, exponent: Exponent }
@@ -23,6 +23,7 @@ pub type Track = line(Path?) | arcs((Spot, Bend)?) | compound(Route)
 // A ring, which goes back to its start by way of the last spots that are given here.
 pub type Circuit = line(Loop) | arcs(Spot, List<Arc>, Spot) | compound(Route, Finish)
 pub type Finish = arc(Spot) | line(Spot, Spot) | arc_and_line(Arc)
+pub type Area = straight(List<Loop>) | curved(List<Circuit>)
 
 pub type Sketch =
   | point(Spot?)
@@ -36,6 +37,7 @@ pub type Sketch =
   | compound_curve(Route)
   | curve_polygon(List<Circuit>)
   | multi_curve(List<Track>)
+  | multi_surface(List<Area>)
 
 fn Number.coordinate(self) -> Coordinate {
   exponent = match @exponent {
@@ -77,7 +79,8 @@ fn arcs_of(sketch: (Spot, Bend)?, dimensions: Dimensions) -> List<Point> {
 fn pieces_of(route: Route, dimensions: Dimensions) -> List<Piece> {
   var pieces = List<Piece>(), end = route.start
   for leg in route.legs {
-    spots = [Spot { ..end, m: leg.measure }] + match leg.way {
+    start = if pieces.is_empty() { end } else { Spot { ..end, m: leg.measure } }
+    spots = [start] + match leg.way {
       :straight(next, rest) => [next] + rest
       :bent(bend) => bend.spots()
     }
@@ -126,6 +129,13 @@ fn Finish.legs(self, end: Spot) -> List<Leg> {
   }
 }
 
+fn surface_of(area: Area, dimensions: Dimensions) -> Surface {
+  match area {
+    :straight(loops) => :polygon(polygon_of(loops, dimensions))
+    :curved(rings) => :curve_polygon(rings.map(ring => ring_of(ring, dimensions)))
+  }
+}
+
 pub fn geometry_of(sketch: Sketch, dimensions: Dimensions) -> Geometry {
   match sketch {
     :point(spot) => :point(spot?.point(dimensions))
@@ -139,5 +149,6 @@ pub fn geometry_of(sketch: Sketch, dimensions: Dimensions) -> Geometry {
     :compound_curve(route) => :compound_curve(pieces_of(route, dimensions))
     :curve_polygon(rings) => :curve_polygon(rings.map(ring => ring_of(ring, dimensions)))
     :multi_curve(tracks) => :multi_curve(tracks.map(track => curve_of(track, dimensions)))
+    :multi_surface(areas) => :multi_surface(areas.map(area => surface_of(area, dimensions)))
   }
 }

@@ -63,11 +63,19 @@ fn Speller.geometry(edit self, geometry: Geometry, place: Place, is_under_label:
     :multi_curve(curves) => @parts(curves.size, place, (edit speller, index, part) => {
       speller.member(as_geometry(curves[index]), part, is_under_label or is_labeled)
     })
+    :multi_surface(parts) => @parts(parts.size, place, (edit speller, index, part) => {
+      member: Geometry = match parts[index] {
+        :polygon(rings) => :polygon(rings)
+        :curve_polygon(rings) => :curve_polygon(rings)
+      }
+
+      speller.member(member, part, is_under_label or is_labeled)
+    })
   }
 }
 
 fn has_keywords_inside(geometry: Geometry) -> Bool {
-  geometry.kind() is :collection | :compound_curve | :curve_polygon | :multi_curve
+  geometry.kind() is :collection | :compound_curve | :curve_polygon | :multi_curve | :multi_surface
 }
 
 fn as_geometry(curve: Curve) -> Geometry {
@@ -78,11 +86,12 @@ fn as_geometry(curve: Curve) -> Geometry {
   }
 }
 
-// A line can go without its keyword, unless it needs a label.
+// A line or a polygon can go without its keyword, unless it needs a label.
 fn Speller.member(edit self, member: Geometry, place: Place, is_under_label: Bool) {
   is_bare = (@dimensions != :xym or is_under_label) and toss()
   match member {
     :line_string(line) if is_bare => @points(line, place)
+    :polygon(rings) if is_bare => @polygon(rings, place)
     else => @geometry(member, place, is_under_label)
   }
 }
