@@ -52,6 +52,39 @@ fn main() {
     0,
   )
 
+  arcs = "CIRCULARSTRING ({points}, 1 1)"
+  round_trip(
+    "one long ring of arcs",
+    "CURVEPOLYGON ({arcs})",
+    "CURVEPOLYGON (COMPOUNDCURVE ({arcs}, (1 1, 0.1234567 -0.7654321)))",
+    1,
+  )
+
+  pieces = repeated("(0 0, 4 0), CIRCULARSTRING (4 0, 2 2, 0 0)", count / 4)
+  round_trip(
+    "many pieces",
+    "CURVEPOLYGON (COMPOUNDCURVE ({pieces}, (0 0, 1 1)))",
+    "CURVEPOLYGON (COMPOUNDCURVE ({pieces}, (0 0, 1 1, 0 0)))",
+    1,
+  )
+
+  arc = "CIRCULARSTRING (0 0, 2 2, 4 0)"
+  round_trip(
+    "many repairs of arcs",
+    "MULTISURFACE ({repeated("CURVEPOLYGON ({arc})", count / 4)})",
+    "MULTISURFACE ({repeated("CURVEPOLYGON (COMPOUNDCURVE ({arc}, (4 0, 0 0)))", count / 4)})",
+    count / 4,
+  )
+
+  expect_refusal(
+    "COMPOUNDCURVE ({pieces}, (1 1, 2 2))",
+    "piece {count / 2 + 1}, point 1: the piece",
+  )
+  expect_refusal("COMPOUNDCURVE (".repeat(count), "piece 1: expected a piece")
+  expect_refusal(
+    "MULTISURFACE {"(".repeat(count)}",
+    "part 1, ring 1, point 1: a MULTISURFACE needs",
+  )
   expect_refusal("POINT ({"1 ".repeat(count)})", "point 1: a point has 2 to 4 numbers")
   expect_refusal("LINESTRING ({points}, 1 2 3)", "point {count + 1}: this is XYZ")
   expect_refusal("POINT {"(".repeat(count)}", "point 1: a POINT needs 1 pair")
