@@ -1,14 +1,14 @@
 // Lemmas that the text which `write` has to write spells the shape that it was given.
 
-import ./geometry { Geometry, Kind }
+import ./geometry { Curve, Geometry, Kind, Surface }
 import ./lexicon {
   after_byte, after_word, is_empty_next, is_word_byte, keyword_named, label_named, next_byte,
   next_word, number_named,
 }
 import ./meaning { spells }
 import ./points { Coordinate, Dimensions, Point }
-import ./shapes { is_valid }
-import ./spelling { joined, label_text, number_text, point_text, text_of, tree_for }
+import ./shapes { is_curve, is_surface, is_valid }
+import ./spelling { Written, joined, label_text, number_text, point_text, text_of, tree_for }
 import ./syntax {
   Found, Header, Items, Node, Numbers, header_at, is_geometry, items_at, labels_in, node_at,
   numbers_at, points_in,
@@ -67,6 +67,28 @@ proof fn tree_is_faithful(geometry: Geometry, dimensions: Dimensions, nesting: I
       tree_is_faithful(member, dimensions, nesting + 1)
     }
   }
+
+  if geometry is :curve_polygon(curves) | :multi_curve(curves) {
+    curves_are_uniform(curves, dimensions)
+  }
+
+  if geometry is :multi_surface(parts) {
+    prove every part in parts { is_uniform(part.tree(dimensions), dimensions) } by {
+      surface_is_uniform(part, dimensions)
+    }
+  }
+}
+
+proof fn surface_is_uniform(surface: Surface, dimensions: Dimensions) {
+  require is_surface(surface, dimensions)
+  claim is_uniform(surface.tree(dimensions), dimensions)
+
+  if surface is :curve_polygon(rings) { curves_are_uniform(rings, dimensions) }
+}
+
+proof fn curves_are_uniform(curves: [Curve], dimensions: Dimensions) {
+  require every curve in curves { is_curve(curve, dimensions) }
+  claim every curve in curves { is_uniform(curve.tree(dimensions), dimensions) }
 }
 
 proof fn uniform_dimensions(node: Node, dimensions: Dimensions) {

@@ -28,8 +28,7 @@ pub fn close_rings(edit geometry: Geometry, dimensions: Dimensions) -> List<Repa
     :collection(members) =>
       repair_each(edit members, :part, (edit member) => close_rings(edit member, dimensions))
     :curve_polygon(rings) => close_curve_polygon(edit rings, dimensions)
-    :multi_surface(parts) =>
-      repair_each(edit parts, :part, (edit part) => close_surface(edit part, dimensions))
+    :multi_surface(parts) => close_surfaces(edit parts, dimensions)
     :point(_)
       | :line_string(_)
       | :multi_point(_)
@@ -38,6 +37,19 @@ pub fn close_rings(edit geometry: Geometry, dimensions: Dimensions) -> List<Repa
       | :compound_curve(_)
       | :multi_curve(_) => []
   }
+}
+
+fn close_surfaces(edit parts: List<Surface>, dimensions: Dimensions) -> List<Repair> {
+  claim parts.size == old parts.size
+  claim every index in 0..parts.size {
+    is_repaired_surface((old parts)[index], parts[index], dimensions)
+  }
+
+  claim result.size == (old parts).sum(part => open_rings_of(part, dimensions))
+  claim result.map(report_of)
+    == numbered(:part, (old parts).map(part => surface_reports(part, dimensions)))
+
+  repair_each(edit parts, :part, (edit part) => close_surface(edit part, dimensions))
 }
 
 fn close_surface(edit surface: Surface, dimensions: Dimensions) -> List<Repair> {
