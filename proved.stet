@@ -1,5 +1,6 @@
 // What callers can rely on, from a text to its shape and back. These call the real functions.
 
+import ./src/harms { arcs_in, arcs_spelled, is_gapless }
 import ./src/meaning { is_unambiguous, nests_well, spells, valid_is_repairable }
 import ./src/reader { read_draft }
 import ./src/reading_back { has_kept_points, text_spells }
@@ -36,6 +37,31 @@ pub proof fn reads_back(shape: Shape) {
 
   text_spells(shape.geometry, shape.dimensions)
   if write(shape) returns text { parse_accepts(text, shape) }
+}
+
+// No curve has a gap between its pieces, however its shape was made.
+pub proof fn has_no_gap(shape: Shape) {
+  claim is_gapless(shape.geometry)
+
+  harms.valid_is_gapless(shape.geometry, shape.dimensions, 0)
+}
+
+// A shape has just the arcs of its text, point for point, even if it was repaired.
+pub proof fn reading_keeps_arcs(text: Str) {
+  claim if parse(text) returns shape {
+    tree_of(text) is some(tree) and arcs_in(shape.geometry) == arcs_spelled(tree)
+  }
+
+  claim if parse_repairing(text) returns repaired {
+    tree_of(text) is some(tree) and arcs_in(repaired.shape.geometry) == arcs_spelled(tree)
+  }
+
+  if tree_of(text) is some(tree) and read_draft(text) returns draft {
+    harms.tree_has_arcs(tree, draft.geometry)
+    if parse_repairing(text) returns repaired {
+      harms.repair_keeps_arcs(draft.geometry, repaired.shape.geometry, draft.dimensions)
+    }
+  }
 }
 
 proof fn draft_is_read(text: Str, dimensions: Dimensions, geometry: Geometry) {
