@@ -195,7 +195,6 @@ proof fn curve_has_arcs(node: Node, curve: Curve) {
   claim arcs_spelled(node) == curve_arcs(curve)
 
   :shape(_, _, body) = node else return
-  if curve is :circular_string(arcs) { line_has_points(body, arcs) }
   if curve is :compound_curve(pieces) { pieces_have_arcs(body, pieces) }
 }
 
@@ -204,20 +203,7 @@ proof fn pieces_have_arcs(node: Node, pieces: List<Piece>) {
   claim arcs_spelled(node) == pieces.flat_map(piece => piece_arcs(piece))
 
   :list(items) = node else return
-  prove every index in 0..items.size {
-    arcs_spelled(items[index]) == piece_arcs(pieces[index])
-  } by {
-    piece_has_arcs(items[index], pieces[index])
-  }
-
   flat_map_same(items, item => arcs_spelled(item), pieces, piece => piece_arcs(piece))
-}
-
-proof fn piece_has_arcs(node: Node, piece: Piece) {
-  require piece.is_described_by(node)
-  claim arcs_spelled(node) == piece_arcs(piece)
-
-  if node is :shape(_, _, body) and piece is :circular_string(arcs) { line_has_points(body, arcs) }
 }
 
 proof fn line_has_points(node: Node, points: List<Point>) {
