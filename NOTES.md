@@ -9,8 +9,8 @@
 1. All the points in a shape have the same dimensions.
 2. A number that's labeled as a measure never becomes a height.
 3. I never get a ring that isn't closed. It's refused, unless I allowed repair.
-4. A repair only adds a ring's first point to its end, by a new straight piece if the ring ends in an
-   arc, and I'm told about each one.
+4. A repair only adds a ring's first point to its end, by a new straight piece if the ring ends in
+   an arc, and I'm told about each one.
 5. No coordinate is rounded, and writing a shape and reading it back changes none.
 6. An error names the part, ring, piece and point at fault.
 7. No text crashes or hangs my program.
@@ -41,13 +41,7 @@
   first point that differs is the one at fault, even if it's the first that's the odd one out.
 
 ### Curves and rings
-- A CIRCULARSTRING has an odd number of points, at least 3. Nothing checks whether an arc's three
-  points lie in a straight line.
-- A COMPOUNDCURVE's pieces are lines and CIRCULARSTRINGs. Each starts at the x, y and height where
-  the one before ended. The measures there may differ, as they may at the two ends of a ring.
-- A CURVEPOLYGON's rings and a MULTICURVE's parts are lines, CIRCULARSTRINGs and COMPOUNDCURVEs. A
-  MULTISURFACE's parts are polygons and CURVEPOLYGONs.
-- A ring without an arc needs 4 points, counting each joint once. With an arc, 3 will do.
+- The measures may differ at the two ends of a ring, and where two pieces meet.
 - Any shape or part can be `EMPTY`. A ring or a piece can't, even with repair.
 - Only GEOMETRYCOLLECTION counts toward the limit on nesting.
 
@@ -55,13 +49,12 @@
 - A ring with fewer than 3 points is refused as too short, and isn't repaired. Nor is a gap between
   pieces, or a wrong count of points.
 - A repair repeats the whole first point, so a ring whose measures run 0, 4, 7 is closed with 0.
-- A ring that ends in a line gets its first point added to that line. One that ends in an arc gets a
-  new straight piece, from its whole last point to its first, and a lone CIRCULARSTRING becomes a
-  COMPOUNDCURVE for this. The one report gives the first point, and its place in the repaired shape.
+- The straight piece that closes a ring after an arc starts at the arc's whole last point, including
+  its measure.
 - There's no limit on the number of repairs. The caller limits the size of a stranger's text.
 
 ### Errors
-- An error's place is in the text as given, even with repair. Points are counted within their piece.
+- An error's place is in the text as given, even with repair.
 - An error's line and column are counted from 1. A line ends at LF or CR LF, and not at a lone CR.
 - An error quotes at most 40 bytes of a word, but gives the two ends of an unclosed ring or of a gap
   in full.

@@ -46,22 +46,35 @@ A `Shape` has `dimensions` (`:xy`, `:xyz`, `:xym` or `:xyzm`) and a `geometry`, 
 | `MULTILINESTRING` | `:multi_line_string(List<Line>)` | `[]` |
 | `MULTIPOLYGON` | `:multi_polygon(List<Polygon>)` | `[]` |
 | `GEOMETRYCOLLECTION` | `:collection(List<Geometry>)` | `[]` |
+| `CIRCULARSTRING` | `:circular_string(List<Point>)` | `[]` |
+| `COMPOUNDCURVE` | `:compound_curve(List<Piece>)` | `[]` |
+| `CURVEPOLYGON` | `:curve_polygon(List<Curve>)`: the outline, and then the holes | `[]` |
+| `MULTICURVE` | `:multi_curve(List<Curve>)` | `[]` |
+| `MULTISURFACE` | `:multi_surface(List<Surface>)` | `[]` |
 
 - A `Point` has `x` and `y`, and may have a height `z` and a measure `m`. Each is a `Coordinate`: a
   `decimal.Unbounded`, which has `float()`, `to<D>()` and `compare`. To make one, pass an Unbounded
   to `Coordinate.of`.
+- A `Piece` is a `:line_string` or a `:circular_string`. A `Curve` is one of those or a
+  `:compound_curve`, and a `Surface` is a `:polygon` or a `:curve_polygon`.
 - The labels `Z`, `M` and `ZM` declare the dimensions. Without one, three numbers are x, y and a
   height, and a fourth is a measure.
 - A line has at least 2 points, unless it's empty. A ring has at least 4, and ends at the x, y and
   height that it started at. Nothing checks whether rings cross, or holes lie inside their outline.
+- An arc is a start, a point along it, and an end, which starts any next arc. So a CIRCULARSTRING
+  has an odd number of points, at least 3, unless it's empty. Nothing checks whether an arc's three
+  lie in a straight line.
+- Each piece starts at the x, y and height where the one before it ended, and none is empty. A
+  ring's joints are counted once, and with an arc it needs only 3 points, as in a full circle.
 - Collections nest up to 100 deep, to protect the stack. A number may have 10^16 digits on each side
   of its point, once its exponent is applied.
-- Curves, surfaces and PostGIS's `SRID=…;` prefix aren't read.
+- Triangles, other surfaces and PostGIS's `SRID=…;` prefix aren't read.
 
 ## Errors
-An `Error` has a `problem` to match on, and a `place` with the `parts`, `ring` and `point` at fault,
-all counted from 1. "part 2.1" is the first part of the second. If the text itself is malformed, it
-also has the `position` in it. `MULTIPOLYGON((0 0, 4 0, 4 3, 0 0))` gives:
+An `Error` has a `problem` to match on, and a `place` with the `parts`, `ring`, `piece` and `point`
+at fault, all counted from 1. "part 2.1" is the first part of the second, and points are counted
+within their piece. If the text itself is malformed, it also has the `position` in it.
+`MULTIPOLYGON((0 0, 4 0, 4 3, 0 0))` gives:
 
     part 1, ring 1: a MULTIPOLYGON needs 3 pairs of parentheses here, but has 2. Write it like MULTIPOLYGON (((0 0, 4 0, 4 3, 0 0))) (line 1, column 15)
 
@@ -69,24 +82,29 @@ also has the `position` in it. `MULTIPOLYGON((0 0, 4 0, 4 3, 0 0))` gives:
 The main claims are in [wkt.stet](wkt.stet) and [proved.stet](proved.stet). A text *spells* a shape
 by the grammar in [src/syntax.stet](src/syntax.stet). They all suppose enough memory and stack.
 
-- **Shapes.** In every `Shape`, however it was made, all the points have the shape's dimensions, and
-  every ring is closed. `Shape.new` checks this on each call. It's proved to accept exactly the
-  geometries that keep the rules above, and to leave them unchanged.
+- **Shapes.** In every `Shape`, however it was made, all the points have the shape's dimensions,
+  every ring is closed, and no curve has a gap between its pieces. `Shape.new` checks this on each
+  call. It's proved to accept exactly the geometries that keep the rules above, and to leave them
+  unchanged.
 - **Reading.** `parse` accepts exactly the texts that spell a valid shape, and returns that shape.
   Which words are numbers in range, and what their values are, is only tested.
 - **Labels.** A point is read under its keyword's label, or else under that of the nearest labeled
-  collection around it. Under `M`, its third number is a measure and it has no height. Labels that
+  keyword around it. Under `M`, its third number is a measure and it has no height. Labels that
   disagree are refused, and with no label the first point sets the dimensions.
 - **Repairs.** `parse_repairing` accepts exactly the texts whose only faults, if any, are unclosed
-  rings of 3 or more points. It adds each such ring's first point to its end, and changes nothing
-  else. Each repair has one report, in the order of the text, with its part, ring and point, and
-  the whole point that was added. If `parse` accepts a text, this returns the same shape with no
-  repairs.
-- **Faults in a shape.** When a geometry is refused for mixed dimensions, a short line or ring, or
-  an unclosed ring, the error names the first part, ring and point at fault, and a problem that's
-  really there. That holds for `Shape.new`, and for both ways of parsing unless the text is
-  malformed, which is reported first. A labeled point with too many or too few numbers counts as
-  malformed.
+  rings of 3 or more points. It adds each such ring's first point to its last line, or to a new
+  straight piece from the end of its last arc, which makes a lone CIRCULARSTRING a COMPOUNDCURVE. It
+  changes nothing else. Each repair has one report, in the order of the text, with the whole point
+  that was added and its place in the repaired shape. If `parse` accepts a text, this returns the
+  same shape with no repairs.
+- **Arcs.** With or without repair, a shape has just the CIRCULARSTRINGs of its text, in order and
+  point for point.
+- **Faults in a shape.** When a geometry is refused for mixed dimensions, a wrong count of points, a
+  gap or an unclosed ring, the error names the first part, ring, piece and point at fault, and a
+  problem that's really there. That holds for `Shape.new`, and for both ways of parsing unless the
+  text is malformed, which is reported first. A labeled point with too many or too few numbers
+  counts as malformed. With repair, it's proved of the shape after its repairs. That the place is
+  also the one in the text as given is only tested.
 - **Writing.** `write` gives the text in [src/spelling.stet](src/spelling.stet), and `parse` reads
   that back as an equal shape, provided that each number is read back as the one that was written.
   That it is, and so that no coordinate changes, is only tested.
@@ -99,8 +117,10 @@ by the grammar in [src/syntax.stet](src/syntax.stet). They all suppose enough me
 - That the grammar is the WKT that people write, on examples and on generated spellings of every
   kind. No other WKT reader was compared with it.
 - The problem, place and position of an error in malformed text, including wrong nesting, a wrong
-  count of numbers and labels that disagree. Tokens of generated shapes of every kind are damaged,
-  and each error has to name the right place, and a problem that's really there.
+  count of numbers, a member that isn't allowed and labels that disagree. Tokens of generated shapes
+  of every kind are damaged, and each error has to name the right place, and a problem that's really
+  there.
+- That repair doesn't move an error, on small curved rings of up to three pieces, against a model.
 - The wording of errors and reports.
 - That 100 nested collections fit on the stack.
 - Large texts. A ring of a million points (32 MB) is read in under half a second, and takes about
