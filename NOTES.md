@@ -1,9 +1,10 @@
 # Notes
 
 ## Open questions
-- **Is a CURVEPOLYGON's ring of one point a short line or a short ring?** We say a short ring, as in
-  a POLYGON, so `CURVEPOLYGON ((0 0))` is told that it needs 4 points. So is a ring that's `EMPTY`,
-  whatever its keyword, though 3 would do once it had an arc. A piece of one point is a short line.
+- **What should writing without labels do with an XYM shape?** The ticket drops every label, but
+  `POINT (1 2 3)` has a height, so that would break rule 2. We keep the rule: an XYM shape that has a
+  point keeps its `M` labels, and a tool that refuses labels will refuse it. We could fail instead.
+  Dropping the measures, or making up heights, would change the numbers.
 
 ## Rules that must always hold
 1. All the points in a shape have the same dimensions.
@@ -16,6 +17,9 @@
 7. No text crashes or hangs my program.
 8. I never get a curve with a gap between its pieces, however it was made.
 9. Reading, repair and writing never bend an arc, straighten it, or turn a line into one.
+10. Both ways of writing give the same numbers, in the same order.
+11. Unless I choose to write without labels, I get the labeled text, and it's no slower for that
+    choice being there.
 
 ## Other rules
 ### Text
@@ -29,8 +33,11 @@
 - A line or a polygon in a COMPOUNDCURVE, CURVEPOLYGON, MULTICURVE or MULTISURFACE means the same
   with or without its keyword, and is written without it. Only those four and collections have
   keywords inside them.
-- Every keyword is written with the shape's label. A shape keeps its kind and its pieces, even if it
-  has no arc.
+- Every keyword is written with the shape's label, unless the caller chooses to write without labels.
+  A shape keeps its kind and its pieces, even if it has no arc.
+- Without labels, the text is otherwise the same, with one space after each keyword. An XYM shape
+  with a point anywhere in it keeps all its labels, even on its empty parts. A shape with no points
+  loses them, whatever its dimensions, and so is read back as XY.
 
 ### Dimensions
 - Any keyword may have a label. It reaches inward and never sideways, and all must agree. So in
@@ -43,6 +50,8 @@
 ### Curves and rings
 - The measures may differ at the two ends of a ring, and where two pieces meet.
 - Any shape or part can be `EMPTY`. A ring or a piece can't, even with repair.
+- A CURVEPOLYGON's ring that's `EMPTY`, whatever its keyword, or a line of one point, is a short
+  ring, and is told that it needs 4 points. A piece of one point is a short line.
 - Only GEOMETRYCOLLECTION counts toward the limit on nesting.
 
 ### Repair
