@@ -104,5 +104,15 @@ pub fn write(shape: Shape) -> Text {
   claim never panics except ["deep recursion", decimal.Unbounded.text]
   claim result == spelling.text_of(spelling.tree_for(shape.geometry, shape.dimensions))
 
-  writer.write(shape)
+  writer.write(shape.geometry, labeled_as: shape.dimensions)
+}
+
+// Like `write`, but leaves out the labels, for tools that refuse them. An XYM shape that has a
+// point keeps its labels, since without them its measures would be read as heights.
+pub fn write_unlabeled(shape: Shape) -> Text {
+  claim terminates
+  claim never panics except ["deep recursion", decimal.Unbounded.text]
+
+  needs_labels = shape.dimensions == :xym and geometry.has_point(shape.geometry)
+  writer.write(shape.geometry, labeled_as: if needs_labels { :xym } else { :xy })
 }

@@ -76,6 +76,39 @@ pub fn Piece.points(self) -> [Point] {
   }
 }
 
+// Whether there's a point anywhere in a geometry. A list of empty parts has none.
+pub fn has_point(geometry: Geometry) -> Bool {
+  match geometry {
+    :point(point) => point is not none
+    :line_string(points) | :circular_string(points) => not points.is_empty()
+    :polygon(lines) | :multi_line_string(lines) => lines_have_point(lines)
+    :multi_point(points) => points.any(point => point is not none)
+    :multi_polygon(parts) => parts.any(lines_have_point)
+    :collection(members) => members.any(has_point)
+    :compound_curve(pieces) => pieces_have_point(pieces)
+    :curve_polygon(curves) | :multi_curve(curves) => curves.any(curve_has_point)
+    :multi_surface(parts) => parts.any(surface_has_point)
+  }
+}
+
+fn surface_has_point(surface: Surface) -> Bool {
+  match surface {
+    :polygon(rings) => lines_have_point(rings)
+    :curve_polygon(rings) => rings.any(curve_has_point)
+  }
+}
+
+fn curve_has_point(curve: Curve) -> Bool {
+  match curve {
+    :line_string(points) | :circular_string(points) => not points.is_empty()
+    :compound_curve(pieces) => pieces_have_point(pieces)
+  }
+}
+
+fn pieces_have_point(pieces: [Piece]) -> Bool { pieces.any(piece => not piece.points().is_empty()) }
+
+fn lines_have_point(lines: [Line]) -> Bool { lines.any(line => not line.is_empty()) }
+
 // How many collections can be inside one another. Each takes room on the stack, which would
 // otherwise overflow on a long enough text.
 pub const max_nesting = 100

@@ -2,9 +2,10 @@
 
 import ./geometry { Curve, Geometry, Kind, Piece, Polygon, Surface }
 import ./points { Dimensions, Point }
-import ./shapes { Shape }
 import ./spelling { Written, joined, text_of, tree_for }
 
+// Every keyword is labeled for `dimensions`, so with `:xy` none is. Points are always written
+// whole.
 type Writer { dimensions: Dimensions, out: Text = "" }
 
 // Whether this is `before` with an item's text added, and no other change.
@@ -12,11 +13,11 @@ spec fn Writer.has_put<T: Written>(self, before: Writer, item: T) -> Bool {
   @dimensions == before.dimensions and @out == before.out + text_of(item.tree(@dimensions))
 }
 
-pub fn write(shape: Shape) -> Text {
-  claim result == text_of(tree_for(shape.geometry, shape.dimensions))
+pub fn write(geometry: Geometry, labeled_as: Dimensions) -> Text {
+  claim result == text_of(tree_for(geometry, labeled_as))
 
-  var writer = Writer { dimensions: shape.dimensions }
-  writer.put_geometry(shape.geometry)
+  var writer = Writer { dimensions: labeled_as }
+  writer.put_geometry(geometry)
   writer.out
 }
 

@@ -1,7 +1,9 @@
 import ./samples { triangle, whole, xy, xym, xyz }
+import ./shapes { Shape }
 
 fn written(dimensions: Dimensions, geometry: Geometry) -> Text {
-  write(Shape.new(dimensions, geometry))
+  shape = Shape.new(dimensions, geometry)
+  write(shape.geometry, labeled_as: shape.dimensions)
 }
 
 test "each kind is written in the standard form" {
