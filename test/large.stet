@@ -15,6 +15,13 @@ fn round_trip(name: Str, text: Str, expected: Str, repair_count: Int) {
   )
 }
 
+fn expect_unlabeled(name: Str, text: Str, expected: Str) {
+  shape = wkt.parse(text)
+  start = Clock.monotonic()
+  if wkt.write_unlabeled(shape) != expected { panic("a text without labels is wrong") }
+  Console.print("{name}: {text.size} bytes, written without labels in {Clock.monotonic() - start}")
+}
+
 fn expect_refusal(text: Str, message_start: Str) {
   _ = wkt.parse(text) catch error {
     if not "{error}".starts_with(message_start) { panic("a message is wrong") }
@@ -75,6 +82,15 @@ fn main() {
     "MULTISURFACE ({repeated("CURVEPOLYGON (COMPOUNDCURVE ({arc}, (4 0, 0 0)))", count / 4)})",
     count / 4,
   )
+
+  expect_unlabeled("many members", members, members.replace(" ZM ", " "))
+
+  // Only the last part decides whether the labels are needed.
+  empties = "GEOMETRYCOLLECTION M (".repeat(100) + repeated("POINT M EMPTY", count)
+  pointless = empties + ")".repeat(100)
+  measured = empties + ", POINT M (1 2 3)" + ")".repeat(100)
+  expect_unlabeled("deep empty members", pointless, pointless.replace(" M ", " "))
+  expect_unlabeled("one measure after them", measured, measured)
 
   expect_refusal(
     "COMPOUNDCURVE ({pieces}, (1 1, 2 2))",
