@@ -9,6 +9,7 @@ import decimal
 import ./src/errors
 import ./src/faults
 import ./src/geometry
+import ./src/labels
 import ./src/meaning
 import ./src/points
 import ./src/reader
@@ -113,6 +114,17 @@ pub fn write_unlabeled(shape: Shape) -> Text {
   claim terminates
   claim never panics except ["deep recursion", decimal.Unbounded.text]
 
+  spec labeled = spelling.tree_for(shape.geometry, shape.dimensions)
+  claim result == spelling.text_of(
+    if shape.dimensions == :xym and labels.holds_point(labeled) {
+      labeled
+    } else {
+      labels.without_labels(labeled)
+    }
+  )
+
+  proof labels.xy_has_no_labels(shape.geometry, shape.dimensions)
+  proof labels.has_point_finds_any(shape.geometry, shape.dimensions)
   needs_labels = shape.dimensions == :xym and geometry.has_point(shape.geometry)
   writer.write(shape.geometry, labeled_as: if needs_labels { :xym } else { :xy })
 }

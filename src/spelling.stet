@@ -11,6 +11,7 @@ spec fn label_for(dimensions: Dimensions) -> Dimensions? {
   if dimensions == :xy { none } else { dimensions }
 }
 
+// `dimensions` only decides the labels. Each point has all its own numbers.
 pub spec fn tree_for(geometry: Geometry, dimensions: Dimensions) -> Node {
   label = label_for(dimensions)
   match geometry {
