@@ -3,11 +3,11 @@
 import ./src/harms { arcs_in, arcs_spelled, is_gapless }
 import ./src/meaning { is_unambiguous, nests_well, spells, valid_is_repairable }
 import ./src/reader { read_draft }
-import ./src/reading_back { has_kept_points, text_spells }
+import ./src/reading_back { dimensions_shown, has_kept_points, text_spells, unlabeled_text_spells }
 import ./src/repairs { is_repairable, is_repaired, report_of, reports_due }
 import ./src/spelling { tree_for }
 import ./src/syntax { tree_of }
-import ./wkt { Dimensions, Geometry, Shape, parse, parse_repairing, write }
+import ./wkt { Dimensions, Geometry, Shape, parse, parse_repairing, write, write_unlabeled }
 
 // Every spelling of a valid shape is accepted, and is read as that shape.
 pub proof fn parse_accepts(text: Str, shape: Shape) {
@@ -37,6 +37,27 @@ pub proof fn reads_back(shape: Shape) {
 
   text_spells(shape.geometry, shape.dimensions)
   if write(shape) returns text { parse_accepts(text, shape) }
+}
+
+// Without labels, the same geometry is read back, so no number is lost or moved, and no measure
+// becomes a height. Only a shape with no points loses its dimensions.
+pub proof fn unlabeled_reads_back(shape: Shape) {
+  spec shown = dimensions_shown(shape.geometry, shape.dimensions)
+
+  require has_kept_points(tree_for(shape.geometry, shape.dimensions))
+
+  claim parse(write_unlabeled(shape)) returns read
+    and read.geometry == shape.geometry
+    and read.dimensions == shown
+
+  if shown == :xym {
+    text_spells(shape.geometry, shape.dimensions)
+  } else {
+    unlabeled_text_spells(shape.geometry, shape.dimensions)
+  }
+
+  valid_is_repairable(shape.geometry, shown, 0)
+  if write_unlabeled(shape) returns text { draft_is_read(text, shown, shape.geometry) }
 }
 
 // No curve has a gap between its pieces, however its shape was made.

@@ -1,6 +1,7 @@
-// Lemmas that the text which `write` has to write spells the shape that it was given.
+// Lemmas that the text of a shape, with or without its labels, spells that shape.
 
 import ./geometry { Curve, Geometry, Kind, Surface }
+import ./labels { holds_point, without_labels, xy_has_no_labels }
 import ./lexicon {
   after_byte, after_word, is_empty_next, is_word_byte, keyword_named, label_named, next_byte,
   next_word, number_named,
@@ -34,10 +35,35 @@ pub proof fn text_spells(geometry: Geometry, dimensions: Dimensions) {
 
   claim spells(text_of(tree), dimensions, geometry)
 
-  tree_is_faithful(geometry, dimensions, 0)
+  tree_is_faithful(geometry, dimensions)
+  tree_is_uniform(geometry, dimensions, 0)
   is_uniformly_writable(tree, dimensions, none)
   uniform_dimensions(tree, dimensions)
   node_reads_back(tree, none, [])
+}
+
+// Without labels, only the points can show a shape's dimensions.
+pub spec fn dimensions_shown(geometry: Geometry, dimensions: Dimensions) -> Dimensions {
+  if holds_point(tree_for(geometry, dimensions)) { dimensions } else { :xy }
+}
+
+pub proof fn unlabeled_text_spells(geometry: Geometry, dimensions: Dimensions) {
+  spec tree = tree_for(geometry, dimensions)
+  spec shown = dimensions_shown(geometry, dimensions)
+
+  require is_valid(geometry, dimensions, 0), has_kept_points(tree), shown != :xym
+
+  claim spells(text_of(without_labels(tree)), shown, geometry)
+  claim is_valid(geometry, shown, 0)
+
+  xy_has_no_labels(geometry, dimensions)
+  tree_is_faithful(geometry, :xy)
+  tree_is_uniform(geometry, dimensions, 0)
+  uniform_dimensions(tree, dimensions)
+  only_points_are_left(tree)
+  is_writable_unlabeled(tree, dimensions)
+  node_reads_back(without_labels(tree), none, [])
+  if not holds_point(tree) { pointless_is_xy(geometry, dimensions, 0) }
 }
 
 // ## From a geometry to its tree
@@ -54,17 +80,23 @@ spec fn is_uniform(node: Node, dimensions: Dimensions) -> Bool {
   }
 }
 
-proof fn tree_is_faithful(geometry: Geometry, dimensions: Dimensions, nesting: Int) {
-  require is_valid(geometry, dimensions, nesting)
+proof fn tree_is_faithful(geometry: Geometry, dimensions: Dimensions) {
   claim is_geometry(tree_for(geometry, dimensions), geometry)
+
+  if geometry is :collection(members) {
+    prove every member in members { is_geometry(tree_for(member, dimensions), member) } by {
+      tree_is_faithful(member, dimensions)
+    }
+  }
+}
+
+proof fn tree_is_uniform(geometry: Geometry, dimensions: Dimensions, nesting: Int) {
+  require is_valid(geometry, dimensions, nesting)
   claim is_uniform(tree_for(geometry, dimensions), dimensions)
 
   if geometry is :collection(members) {
-    prove every member in members {
-      is_geometry(tree_for(member, dimensions), member)
-        and is_uniform(tree_for(member, dimensions), dimensions)
-    } by {
-      tree_is_faithful(member, dimensions, nesting + 1)
+    prove every member in members { is_uniform(tree_for(member, dimensions), dimensions) } by {
+      tree_is_uniform(member, dimensions, nesting + 1)
     }
   }
 
@@ -120,15 +152,91 @@ proof fn is_uniformly_writable(node: Node, dimensions: Dimensions, label: Dimens
   }
 }
 
+// ## Without labels
+
+proof fn only_points_are_left(node: Node) {
+  claim labels_in(without_labels(node)).is_empty()
+  claim points_in(without_labels(node)) == points_in(node)
+  claim points_in(node).is_empty() == not holds_point(node)
+
+  if node is :shape(_, _, body) { only_points_are_left(body) }
+  if node is :list(items) {
+    prove every item in items {
+      labels_in(without_labels(item)).is_empty()
+        and points_in(without_labels(item)) == points_in(item)
+        and points_in(item).is_empty() == not holds_point(item)
+    } by {
+      only_points_are_left(item)
+    }
+  }
+}
+
+proof fn is_writable_unlabeled(node: Node, dimensions: Dimensions) {
+  require is_uniform(node, dimensions), has_kept_points(node)
+  require dimensions != :xym or not holds_point(node)
+  claim is_writable(without_labels(node), none)
+
+  if node is :shape(_, _, body) { is_writable_unlabeled(body, dimensions) }
+  if node is :list(items) {
+    prove every item in items { is_writable(without_labels(item), none) } by {
+      is_writable_unlabeled(item, dimensions)
+    }
+  }
+}
+
+proof fn pointless_is_xy(geometry: Geometry, dimensions: Dimensions, nesting: Int) {
+  require is_valid(geometry, dimensions, nesting), not holds_point(tree_for(geometry, dimensions))
+  claim is_valid(geometry, :xy, nesting)
+
+  if geometry is :collection(members) {
+    prove every member in members { is_valid(member, :xy, nesting + 1) } by {
+      pointless_is_xy(member, dimensions, nesting + 1)
+    }
+  }
+
+  if geometry is :curve_polygon(curves) | :multi_curve(curves) {
+    prove every curve in curves { is_empty_curve(curve) } by {
+      pointless_curve_is_empty(curve, dimensions)
+    }
+  }
+
+  if geometry is :multi_surface(parts) {
+    prove every part in parts { part is :polygon([]) | :curve_polygon([]) } by {
+      pointless_surface_is_empty(part, dimensions)
+    }
+  }
+}
+
+spec fn is_empty_curve(curve: Curve) -> Bool {
+  curve is :line_string([]) | :circular_string([]) | :compound_curve([])
+}
+
+proof fn pointless_curve_is_empty(curve: Curve, dimensions: Dimensions) {
+  require is_curve(curve, dimensions), not holds_point(curve.tree(dimensions))
+  claim is_empty_curve(curve)
+}
+
+proof fn pointless_surface_is_empty(surface: Surface, dimensions: Dimensions) {
+  require is_surface(surface, dimensions), not holds_point(surface.tree(dimensions))
+  claim surface is :polygon([]) | :curve_polygon([])
+
+  if surface is :curve_polygon([ring, ..]) { pointless_curve_is_empty(ring, dimensions) }
+}
+
 // ## From a tree to its text
 
 // Whether a tree's text would be read rightly under a label.
 spec fn is_writable(node: Node, label: Dimensions?) -> Bool {
   match node {
-    :point(point) => has_kept_numbers(point) and point.dimensions() == (label else :xy)
+    :point(point) => has_kept_numbers(point) and is_clear(point, label)
     :list(items) => every item in items { is_writable(item, label) }
     :shape(_, own, body) => own != :xy and body is :list(_) and is_writable(body, own else label)
   }
+}
+
+// Whether a point's numbers would keep their meanings under a label, or under none.
+spec fn is_clear(point: Point, label: Dimensions?) -> Bool {
+  if label is some(declared) { point.dimensions() == declared } else { point.dimensions() != :xym }
 }
 
 // What can follow an item in a standard text.
@@ -228,7 +336,7 @@ proof fn keyword_is_word(kind: Kind) {
 // ## Points
 
 proof fn point_reads_back(point: Point, label: Dimensions?, rest: [u8]) {
-  require has_kept_numbers(point), point.dimensions() == (label else :xy), ends_item(rest)
+  require has_kept_numbers(point), is_clear(point, label), ends_item(rest)
   claim node_at(point_text(point) + rest, label) == Found { node: :point(point), rest }
 
   numbers = [point.x, point.y] + listed(point.z) + listed(point.m)
