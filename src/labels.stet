@@ -46,13 +46,7 @@ proof fn surface_has_no_labels(surface: Surface, dimensions: Dimensions) {
 proof fn curves_have_no_labels(curves: List<Curve>, dimensions: Dimensions) {
   claim List<Curve>.tree(curves, :xy) == without_labels(List<Curve>.tree(curves, dimensions))
 
-  prove every curve in curves { curve.tree(:xy) == without_labels(curve.tree(dimensions)) } by {
-    curve_has_no_labels(curve, dimensions)
-  }
-}
-
-proof fn curve_has_no_labels(curve: Curve, dimensions: Dimensions) {
-  claim curve.tree(:xy) == without_labels(curve.tree(dimensions))
+  prove every curve in curves { curve.tree(:xy) == without_labels(curve.tree(dimensions)) }
 }
 
 // ## Finding a point
