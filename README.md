@@ -32,6 +32,7 @@ fn main() {
 | `parse(text)` | Returns a `Shape`, or fails with an `Error`. |
 | `parse_repairing(text)` | Also closes unclosed rings, and returns the `shape` with its `repairs`. |
 | `write(shape)` | Returns the text, with any heights and measures labeled. |
+| `write_unlabeled(shape)` | Leaves out the labels, unless that would turn measures into heights. |
 | `Shape.new(dimensions, geometry)` | Checks a geometry that you built, by the same rules. |
 
 ## Shapes
@@ -69,6 +70,25 @@ A `Shape` has `dimensions` (`:xy`, `:xyz`, `:xym` or `:xyzm`) and a `geometry`, 
 - Collections nest up to 100 deep, to protect the stack. A number may have 10^16 digits on each side
   of its point, once its exponent is applied.
 - Triangles, other surfaces and PostGIS's `SRID=…;` prefix aren't read.
+
+## Writing without labels
+Some databases and older map tools refuse `POINT Z (1 2 3)`, and tell the dimensions from how many
+numbers a point has. Choose `write_unlabeled` for those, and `write` for everything else.
+
+```stet
+import geo/wkt
+
+fn main() {
+  Console.print(wkt.write_unlabeled(wkt.parse("POINT Z (1 2 3)")))     // POINT (1 2 3)
+  Console.print(wkt.write_unlabeled(wkt.parse("POINT ZM (1 2 3 4)")))  // POINT (1 2 3 4)
+  Console.print(wkt.write_unlabeled(wkt.parse("POINT M (1 2 3)")))     // POINT M (1 2 3)
+}
+```
+- **An XYM shape that has a point keeps its `M` labels,** since its measures would otherwise be read
+  as heights. A tool that refuses labels will refuse it, so look for `shape.dimensions == :xym`
+  before you send a shape to one.
+- A shape with no points always loses its labels, and is read back as XY. `POLYGON Z EMPTY` gives
+  `POLYGON EMPTY`.
 
 ## Errors
 An `Error` has a `problem` to match on, and a `place` with the `parts`, `ring`, `piece` and `point`
@@ -108,8 +128,13 @@ by the grammar in [src/syntax.stet](src/syntax.stet). They all suppose enough me
 - **Writing.** `write` gives the text in [src/spelling.stet](src/spelling.stet), and `parse` reads
   that back as an equal shape, provided that each number is read back as the one that was written.
   That it is, and so that no coordinate changes, is only tested.
-- **No crash or hang.** Both ways of parsing end on every text, and don't panic. `write` ends, and
-  can't panic outside std's printing of a decimal. How long they take is only tested.
+- **Writing without labels.** `write_unlabeled` gives `write`'s text with no label on any keyword,
+  and so the same numbers in the same order. For an XYM shape with a point, it gives just `write`'s
+  text. With the same proviso about numbers, `parse` reads either back as an equal geometry, so no
+  measure becomes a height. The dimensions are the same too, unless there are no points.
+- **No crash or hang.** Both ways of parsing end on every text, and don't panic. Both ways of
+  writing end, and can't panic outside std's printing of a decimal. How long they take is only
+  tested.
 
 ## What's only tested
 - That a number keeps its exact value when it's read and written, on generated digits with exponents
