@@ -99,42 +99,45 @@ within their piece. If the text itself is malformed, it also has the `position` 
     part 1, ring 1: a MULTIPOLYGON needs 3 pairs of parentheses here, but has 2. Write it like MULTIPOLYGON (((0 0, 4 0, 4 3, 0 0))) (line 1, column 15)
 
 ## What's proved
-The main claims are in [wkt.stet](wkt.stet) and [proved.stet](proved.stet). A text *spells* a shape
-by the grammar in [src/syntax.stet](src/syntax.stet). They all suppose enough memory and stack.
+The main claims are in [wkt.stet](wkt.stet) and [proved.stet](proved.stet). They all suppose enough
+memory and stack. A text is *well formed* if it follows the grammar in
+[src/syntax.stet](src/syntax.stet), its labels agree, and it nests at most 100 collections. Any
+other is *malformed*, including one where a point has under 2 numbers, over 4, or the wrong count
+for its label.
+
+**The proofs don't cover how a single number is read or printed.** Which words count as numbers, and
+that each keeps its exact value, is only tested. So "no coordinate changes" rests on tests too.
 
 - **Shapes.** In every `Shape`, however it was made, all the points have the shape's dimensions,
-  every ring is closed, and no curve has a gap between its pieces. `Shape.new` checks this on each
-  call. It's proved to accept exactly the geometries that keep the rules above, and to leave them
-  unchanged.
-- **Reading.** `parse` accepts exactly the texts that spell a valid shape, and returns that shape.
-  Which words are numbers in range, and what their values are, is only tested.
+  every ring is closed, and no curve has a gap between its pieces. Only measures may differ where
+  ends meet. `Shape.new` checks this on each call. It's proved to accept exactly the geometries that
+  keep the rules under [Shapes](#shapes), and to leave them unchanged.
+- **Reading.** `parse` accepts exactly the well-formed texts whose shape keeps those rules, and
+  returns that shape.
 - **Labels.** A point is read under its keyword's label, or else under that of the nearest labeled
   keyword around it. Under `M`, its third number is a measure and it has no height. Labels that
   disagree are refused, and with no label the first point sets the dimensions.
 - **Repairs.** `parse_repairing` accepts exactly the texts whose only faults, if any, are unclosed
-  rings of 3 or more points. It adds each such ring's first point to its last line, or to a new
-  straight piece from the end of its last arc, which makes a lone CIRCULARSTRING a COMPOUNDCURVE. It
-  changes nothing else. Each repair has one report, in the order of the text, with the whole point
-  that was added and its place in the repaired shape. If `parse` accepts a text, this returns the
-  same shape with no repairs.
-- **Arcs.** With or without repair, a shape has just the CIRCULARSTRINGs of its text, in order and
-  point for point.
-- **Faults in a shape.** When a geometry is refused for mixed dimensions, a wrong count of points, a
-  gap or an unclosed ring, the error names the first part, ring, piece and point at fault, and a
-  problem that's really there. That holds for `Shape.new`, and for both ways of parsing unless the
-  text is malformed, which is reported first. A labeled point with too many or too few numbers
-  counts as malformed. With repair, it's proved of the shape after its repairs. That the place is
-  also the one in the text as given is only tested.
-- **Writing.** `write` gives the text in [src/spelling.stet](src/spelling.stet), and `parse` reads
-  that back as an equal shape, provided that each number is read back as the one that was written.
-  That it is, and so that no coordinate changes, is only tested.
-- **Writing without labels.** `write_unlabeled` gives `write`'s text with no label on any keyword,
-  and so the same numbers in the same order. For an XYM shape with a point, it gives just `write`'s
-  text. With the same proviso about numbers, `parse` reads either back as an equal geometry, so no
-  measure becomes a height. The dimensions are the same too, unless there are no points.
+  rings of 3 or more points. It adds each such ring's first point to its end, and changes nothing
+  else. After an arc, the point goes in a new straight piece, so a ring that's one CIRCULARSTRING
+  becomes a COMPOUNDCURVE. If `parse` accepts a text, this returns the same shape with no repairs.
+- **Reports.** Each repair has one report, in the order of the text, with the whole point that was
+  added and its place in the repaired shape.
+- **Arcs.** With or without repair, a shape has exactly the CIRCULARSTRINGs of its text, in order
+  and point for point.
+- **Errors.** When a well-formed text or a geometry that you built is refused, the error names the
+  first part, ring, piece and point at fault, and a problem that's really there. With repair, that's
+  proved of the repaired shape, and it's only tested that the place is the same in your text.
+  Malformed text is proved to be refused, but what its error says is only tested.
+- **Writing.** `write` labels every keyword, unless the shape is XY, and `parse` reads that text
+  back as an equal shape. [src/spelling.stet](src/spelling.stet) defines the exact text.
+- **Writing without labels.** `write_unlabeled` gives `write`'s text with the labels left out, and
+  so the same numbers in the same order. The exception is an XYM shape with a point, which keeps all
+  its labels. Either way, `parse` reads the text back as an equal geometry, so no measure becomes a
+  height. The dimensions come back too, except that a shape with no points is read as XY.
 - **No crash or hang.** Both ways of parsing end on every text, and don't panic. Both ways of
-  writing end, and can't panic outside std's printing of a decimal. How long they take is only
-  tested.
+  writing end, and can only panic in the standard library's printing of a number. How long they take
+  is only tested.
 
 ## What's only tested
 - That a number keeps its exact value when it's read and written, on generated digits with exponents
