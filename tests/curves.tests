@@ -107,8 +107,8 @@ test "a piece's parentheses are counted from its own keyword, if it has one" {
     .starts_with("piece 2: a COMPOUNDCURVE needs 2 pairs of parentheses here, but has 1.")
 }
 
-test "a line has no keywords inside it, with or without its own" {
-  expect refusal("COMPOUNDCURVE ({each("", "LINESTRING")} (0 0, CIRCULARSTRING (0 0, 1 1, 2 0)))")
+test "a LINESTRING has no keywords inside it, even as a piece" {
+  expect refusal("COMPOUNDCURVE (LINESTRING (0 0, CIRCULARSTRING (0 0, 1 1, 2 0)))")
     .starts_with("piece 1, point 2: a LINESTRING can't have a keyword inside it.")
 }
 
@@ -252,9 +252,10 @@ test "a polygon means the same with or without its keyword, and a CURVEPOLYGON s
   expect outcome(text) == "MULTISURFACE ({rings}, EMPTY, CURVEPOLYGON {rings}, CURVEPOLYGON EMPTY)"
 }
 
-test "a polygon has no keywords inside it, with or without its own" {
-  expect refusal("MULTISURFACE ({each("", "POLYGON")} (CIRCULARSTRING (0 0, 4 0, 0 0)))")
-    .starts_with("part 1, ring 1: a POLYGON can't have a keyword inside it.")
+test "a POLYGON has no keywords inside it, even as a part" {
+  expect refusal("MULTISURFACE (POLYGON (CIRCULARSTRING (0 0, 4 0, 0 0)))")
+    == "part 1, ring 1: a POLYGON can't have a keyword inside it."
+      + " Write it like POLYGON ((0 0, 4 0, 4 3, 0 0)) (line 1, column 24)"
 }
 
 test "any other part of a MULTISURFACE is told what's allowed" {
@@ -273,6 +274,40 @@ test "only collections count toward the limit on nesting" {
   text = "GEOMETRYCOLLECTION (".repeat(100) + parcels + ")".repeat(100)
   expect outcome(text) == text
   expect parse("GEOMETRYCOLLECTION ({text})") fails Error { problem: :too_many_collections, .. }
+}
+
+// ## A keyword inside a member that has none of its own
+
+test "a keyword in a bare line is explained by the kind around that line" {
+  keyword = each("COMPOUNDCURVE", "CURVEPOLYGON", "MULTICURVE")
+  expect refusal("{keyword} ((0 0, CIRCULARSTRING (0 0, 1 1, 2 0)))").contains(
+    " 1, point 2: a {keyword} needs 1 pair of parentheses around a keyword, but has 2."
+      + " Write it like {keyword} ("
+  )
+}
+
+test "an arc with a pair of parentheses too many is shown how to stay an arc" {
+  expect refusal("CURVEPOLYGON ((CIRCULARSTRING (0 0, 4 0, 0 0)))")
+    == "ring 1, point 1: a CURVEPOLYGON needs 1 pair of parentheses around a keyword, but has 2."
+      + " Write it like CURVEPOLYGON ((0 0, 9 0, 9 9, 0 0), CIRCULARSTRING (5 2, 7 2, 5 2))"
+      + " (line 1, column 16)"
+}
+
+test "a keyword in a bare polygon gets the count of the MULTISURFACE's open parentheses" {
+  expect refusal("MULTISURFACE (((CIRCULARSTRING (0 0, 4 0, 0 0))))")
+    == "part 1, ring 1, point 1: a MULTISURFACE needs 1 pair of parentheses around a keyword,"
+      + " but has 3. Write it like MULTISURFACE (((0 0, 4 0, 4 3, 0 0)),"
+      + " CURVEPOLYGON (CIRCULARSTRING (5 0, 7 0, 5 0))) (line 1, column 17)"
+  expect refusal("MULTISURFACE ((CIRCULARSTRING (0 0, 4 0, 0 0)))").starts_with(
+    "part 1, ring 1: a MULTISURFACE needs 1 pair of parentheses around a keyword, but has 2."
+  )
+}
+
+test "the innermost keyword is named, and only its own parentheses are counted" {
+  expect refusal("CURVEPOLYGON (COMPOUNDCURVE ((0 0, 2 0, CIRCULARSTRING (2 0, 1 1, 0 0))))")
+    == "ring 1, piece 1, point 3: a COMPOUNDCURVE needs 1 pair of parentheses around a keyword,"
+      + " but has 2. Write it like COMPOUNDCURVE ((0 0, 2 0), CIRCULARSTRING (2 0, 3 1, 4 0))"
+      + " (line 1, column 41)"
 }
 
 // ## Repair
