@@ -26,8 +26,16 @@ fn expect_true_error(tokens: [Text]) {
     at = position.line - 1
     expect position.column == 1
     expect is_true(error.problem, tokens[..at], tokens[at..])
+    expect_fitting_advice("{error.problem}", tokens[..at])
     return
   }
+}
+
+// Whatever the problem is, an example has to be of the innermost keyword around the fault.
+fn expect_fitting_advice(message: Str, before: [Text]) {
+  (_, some(example)) = message.cut_text("Write it like ") else return
+  kind = open_kind(before) else panic("not a keyword")
+  expect example == "{kind.keyword} {kind.example}"
 }
 
 fn is_true(problem: Problem, before: [Text], after: [Text]) -> Bool {
