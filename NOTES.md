@@ -20,6 +20,8 @@
 10. Both ways of writing give the same numbers, in the same order.
 11. Unless I choose to write without labels, I get the labeled text, and it's no slower for that
     choice being there.
+12. When an error says "Write it like", its example is of the innermost keyword that I wrote around
+    the fault.
 
 ## Other rules
 ### Text
@@ -77,5 +79,7 @@
   keyword around them. A collection's own only get what was expected, as in "expected a keyword …,
   but found '('".
 - Anything else where a piece, or a ring or part of a curved kind, should be is refused with a list
-  of what's allowed there. A keyword inside a line or a polygon that has none of its own is refused
-  as it is in a LINESTRING or a POLYGON.
+  of what's allowed there.
+- A keyword inside a line or a polygon that has none of its own is told that the innermost keyword
+  around it needs 1 pair of parentheses there, and how many are open. The error doesn't guess
+  whether a pair is extra or a keyword is missing.

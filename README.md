@@ -98,6 +98,10 @@ within their piece. If the text itself is malformed, it also has the `position` 
 
     part 1, ring 1: a MULTIPOLYGON needs 3 pairs of parentheses here, but has 2. Write it like MULTIPOLYGON (((0 0, 4 0, 4 3, 0 0))) (line 1, column 15)
 
+An example is always of the innermost keyword that you wrote around the fault. So an arc with a pair
+too many, as in `CURVEPOLYGON ((CIRCULARSTRING (0 0, 4 0, 0 0)))`, is shown a CURVEPOLYGON. Its problem
+is `:wrong_keyword_depth(:curve_polygon, 2)`, with how many of that keyword's parentheses are open.
+
 ## What's proved
 The main claims are in [wkt.stet](wkt.stet) and [proved.stet](proved.stet). They all suppose enough
 memory and stack. A text is *well formed* if it follows the grammar in
@@ -147,7 +151,7 @@ that each keeps its exact value, is only tested. So "no coordinate changes" rest
 - The problem, place and position of an error in malformed text, including wrong nesting, a wrong
   count of numbers, a member that isn't allowed and labels that disagree. Tokens of generated shapes
   of every kind are damaged, and each error has to name the right place, and a problem that's really
-  there.
+  there. Any example that it gives has to be of the innermost keyword around the fault.
 - That repair doesn't move an error, on small curved rings of up to three pieces, against a model.
 - The wording of errors and reports.
 - That 100 nested collections fit on the stack.

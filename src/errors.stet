@@ -26,8 +26,9 @@ pub type Problem =
   | short_ring(Size)
   | unclosed_ring(Point, Point)  // Its first point and its last.
   | too_many_collections
-  | wrong_arc_count(Size)  // How many points a CIRCULARSTRING has.
-  | gap(Point, Point)      // Where one piece ends, and where the next starts.
+  | wrong_arc_count(Size)            // How many points a CIRCULARSTRING has.
+  | gap(Point, Point)                // Where one piece ends, and where the next starts.
+  | wrong_keyword_depth(Kind, Size)  // Like `wrong_depth`, but around a keyword in a curved kind.
 
 pub table Expected | description: Str {
   keyword          | "a keyword such as POINT, LINESTRING or POLYGON"
@@ -113,6 +114,8 @@ Problem is Shown {
       :wrong_arc_count(count) => "a CIRCULARSTRING needs an odd number of points,"
         + " at least {min_arc_points}, but this has {count}"
       :gap(end, start) => "the piece before ends at ({end}), but this one starts at ({start})"
+      :wrong_keyword_depth(kind, depth) => "a {kind.keyword} needs 1 pair of parentheses"
+        + " around a keyword, but has {depth}. {advice(kind)}"
     }
   }
 }

@@ -430,16 +430,13 @@ fn too_deep(tokens: Tokens, scope: Scope) -> Error {
   tokens.error(:wrong_depth(scope.kind, depth))
 }
 
-// Explains a shape that's written like a collection, as in MULTIPOINT (POINT (1 2)).
+// Explains a shape that's written like a collection, as in MULTIPOINT (POINT (1 2)). Some kinds do
+// have keywords inside them, but only directly inside their own parentheses.
 fn reject_keyword(tokens: Tokens, scope: Scope) fails Error {
-  if scope.depth > 0 and next_kind(tokens) is not none {
-    fail tokens.error(:misplaced_keyword(innermost_kind(scope.kind)))
+  if scope.depth == 0 or next_kind(tokens) is none { return }
+  if scope.kind is :compound_curve | :curve_polygon | :multi_curve | :multi_surface {
+    fail tokens.error(:wrong_keyword_depth(scope.kind, scope.depth))
   }
-}
 
-// Some kinds do have keywords inside them, but not inside a member that has none of its own.
-table innermost_kind(kind: Kind) -> Kind {
-  :compound_curve or :curve_polygon or :multi_curve => :line_string
-  :multi_surface => :polygon
-  else           => kind
+  fail tokens.error(:misplaced_keyword(scope.kind))
 }

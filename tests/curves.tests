@@ -310,6 +310,13 @@ test "the innermost keyword is named, and only its own parentheses are counted" 
       + " (line 1, column 41)"
 }
 
+test "a caller can match on that keyword and that count" {
+  expect parse("GEOMETRYCOLLECTION (MULTISURFACE (((POINT (1 2)))))") fails Error {
+    problem: :wrong_keyword_depth(:multi_surface, 3),
+    ..,
+  }
+}
+
 // ## Repair
 
 // Returns the repaired shape's text, and then its reports.

@@ -49,8 +49,15 @@ fn is_true(problem: Problem, before: [Text], after: [Text]) -> Bool {
       and depth != kind.depth
       and (after[0] == "(" or is_number(after[0]))
       and depth == open_since_keyword(before) + run_size(after, token => token == "(")
-    :misplaced_keyword(kind) =>
-      kind == kind_without_keywords(before) and kind_named(after[0]) is not none
+    :misplaced_keyword(kind) => kind == open_kind(before)
+      and not has_keywords_inside(kind)
+      and open_since_keyword(before) > 0
+      and kind_named(after[0]) is not none
+    :wrong_keyword_depth(kind, depth) => kind == open_kind(before)
+      and has_keywords_inside(kind)
+      and depth > 1
+      and depth == open_since_keyword(before)
+      and kind_named(after[0]) is not none
     :extra_point => after[0] == "," and run_size(after[1..], is_number) > 0
     :mixed_dimensions(shape, odd) =>
       shape != odd and before.has(shape.label) and after[1] == odd.label
@@ -87,16 +94,8 @@ fn open_keyword(tokens: [Text]) -> Size {
 
 fn open_kind(tokens: [Text]) -> Kind? { kind_named(tokens[open_keyword(tokens)]) }
 
-// The shape that the tokens end inside, if it can't have a keyword there. It may be a member that
-// has no keyword of its own.
-fn kind_without_keywords(tokens: [Text]) -> Kind? {
-  depth = open_since_keyword(tokens)
-  match try open_kind(tokens) {
-    :collection => none
-    :compound_curve | :curve_polygon | :multi_curve => if depth > 1 { :line_string } else { none }
-    :multi_surface => if depth > 1 { :polygon } else { none }
-    kind => if depth > 0 { kind } else { none }
-  }
+fn has_keywords_inside(kind: Kind) -> Bool {
+  kind is :collection | :compound_curve | :curve_polygon | :multi_curve | :multi_surface
 }
 
 fn run_size(tokens: [Text], is_in_run: fn(Text) -> Bool) -> Int {
