@@ -105,4 +105,11 @@ fn main() {
   expect_refusal("LINESTRING ({points}, 1 2 3)", "point {count + 1}: this is XYZ")
   expect_refusal("POINT {"(".repeat(count)}", "point 1: a POINT needs 1 pair")
   expect_refusal("GEOMETRYCOLLECTION (".repeat(count), "part 1.1.1")
+
+  ones = "1".repeat(10 * count)
+  expect_refusal(
+    "POLYGON (({ones} 0, 4 0, 4 3, 0 0))",
+    "ring 1, point 4: the ring starts at (11111111111111111111...11111111111111111111 0),"
+      + " but ends at (0 0)",
+  )
 }
