@@ -91,6 +91,13 @@ Place is Shown {
 
 Problem is Shown {
   fn text(self) -> Text {
+    // A message can't flood a log. A word is shortened before it's put in a problem.
+    claim result.size
+      <= 420 + match self {
+        :unexpected(_, some(word)) | :out_of_range(word) => word.size
+        else => 0
+      }
+
     match self {
       :unexpected(expected, some(found)) => "expected {expected.description}, but found '{found}'"
       :unexpected(expected, none) => "expected {expected.description}, but the text ended"

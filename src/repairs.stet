@@ -12,7 +12,11 @@ import ./shapes {
 pub data Repair { place: Place, added: Point }
 
 Repair is Shown {
-  fn text(self) -> Text { "{@place}: added ({@added}) to close the ring" }
+  fn text(self) -> Text {
+    claim result.size <= "{@place}".size + 210
+
+    "{@place}: added ({@added}) to close the ring"
+  }
 }
 
 pub fn close_rings(edit geometry: Geometry, dimensions: Dimensions) -> List<Repair> {

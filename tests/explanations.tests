@@ -5,7 +5,7 @@ import decimal { Unbounded }
 import sim { Sim, one_of }
 import wkt { Coordinate, Dimensions, Error, Kind, Problem, Shape }
 
-import ./sketches { Sketch, geometry_of }
+import ./sketches { Sketch, geometry_of, tokens_of }
 
 // What can be put into a text: each sort of token, and words that only start like one.
 const strays: List<Text> = [
@@ -13,11 +13,6 @@ const strays: List<Text> = [
   "3D", "-", "+x", "...", "POINTS", "?", "LINESTRING", "CIRCULARSTRING", "COMPOUNDCURVE", "POLYGON",
   "CURVEPOLYGON",
 ]
-
-fn tokens_of(shape: Shape) -> List<Text> {
-  spaced = wkt.write(shape).replace("(", " ( ").replace(")", " ) ").replace(",", " , ")
-  spaced.words().map(token => Text(token))
-}
 
 // Each token gets a line of its own, so that an error's line says which token it's at.
 fn expect_true_error(tokens: [Text]) {
