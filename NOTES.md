@@ -22,6 +22,8 @@
     choice being there.
 12. When an error says "Write it like", its example is of the innermost keyword that I wrote around
     the fault.
+13. No message or report grows with the length of a number or a word in my text.
+14. Shortening a message never changes a coordinate that I'm given, or one that's written.
 
 ## Other rules
 ### Text
@@ -67,8 +69,9 @@
 ### Errors
 - An error's place is in the text as given, even with repair.
 - An error's line and column are counted from 1. A line ends at LF or CR LF, and not at a lone CR.
-- An error quotes at most 40 bytes of a word, but gives the two ends of an unclosed ring or of a gap
-  in full.
+- An error quotes at most 40 bytes of a word.
+- A coordinate in a message or a report is measured as it's written out, with its sign, and not as it
+  was spelled in the text. One of 41 or 42 characters is shortened too, though that makes it 43.
 - A gap is blamed on the later piece's first point, a wrong count on the whole line or
   CIRCULARSTRING, and an unclosed ring on its last point.
 - Only one error is reported. Malformed text comes before any fault in the shape, and otherwise it's

@@ -102,6 +102,11 @@ An example is always of the innermost keyword that you wrote around the fault. S
 too many, as in `CURVEPOLYGON ((CIRCULARSTRING (0 0, 4 0, 0 0)))`, is shown a CURVEPOLYGON. Its problem
 is `:wrong_keyword_depth(:curve_polygon, 2)`, with how many of that keyword's parentheses are open.
 
+When an error or a repair is shown as text, a coordinate of over 40 characters appears as its first
+20, then `...`, then its last 20, as in `0.100000000000000005...21181583404541015625`. So two ends that
+differ only in their middle digits look alike there. The points that an error or a repair holds are
+whole, and so is any point, coordinate or shape that you print or write yourself.
+
 ## What's proved
 The main claims are in [wkt.stet](wkt.stet) and [proved.stet](proved.stet). They all suppose enough
 memory and stack. A text is *well formed* if it follows the grammar in
@@ -133,6 +138,9 @@ that each keeps its exact value, is only tested. So "no coordinate changes" rest
   first part, ring, piece and point at fault, and a problem that's really there. With repair, that's
   proved of the repaired shape, and it's only tested that the place is the same in your text.
   Malformed text is proved to be refused, but what its error says is only tested.
+- **Short messages.** However long a coordinate is, a problem's text is at most 420 bytes besides any
+  word that it quotes, and a report's is at most 210 besides its place. That a quoted word is short is
+  only tested.
 - **Writing.** `write` labels every keyword, unless the shape is XY, and `parse` reads that text
   back as an equal shape. [src/spelling.stet](src/spelling.stet) defines the exact text.
 - **Writing without labels.** `write_unlabeled` gives `write`'s text with the labels left out, and
@@ -153,7 +161,8 @@ that each keeps its exact value, is only tested. So "no coordinate changes" rest
   of every kind are damaged, and each error has to name the right place, and a problem that's really
   there. Any example that it gives has to be of the innermost keyword around the fault.
 - That repair doesn't move an error, on small curved rings of up to three pieces, against a model.
-- The wording of errors and reports.
+- The wording of errors and reports, including which characters of a long coordinate they show. Tokens
+  of every kind of shape are stretched, as numbers and as words, and no message or report may grow.
 - That 100 nested collections fit on the stack.
 - Large texts. A ring of a million points (32 MB) is read in under half a second, and takes about
   300 MB. Short numbers cost more for their size, so a text can take over 100 times its size in

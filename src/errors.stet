@@ -116,11 +116,13 @@ Problem is Shown {
       :mixed_dimensions(shape, odd) => "this is XY{odd.label}, but the shape is XY{shape.label}"
       :short_line(count) => "a line needs at least {min_line_points} points, but this has {count}"
       :short_ring(count) => "a ring needs at least {min_ring_points} points, but this has {count}"
-      :unclosed_ring(first, last) => "the ring starts at ({first}), but ends at ({last})"
+      :unclosed_ring(first, last) =>
+        "the ring starts at ({first.quoted()}), but ends at ({last.quoted()})"
       :too_many_collections => "collections are nested more than {max_nesting} deep"
       :wrong_arc_count(count) => "a CIRCULARSTRING needs an odd number of points,"
         + " at least {min_arc_points}, but this has {count}"
-      :gap(end, start) => "the piece before ends at ({end}), but this one starts at ({start})"
+      :gap(end, start) =>
+        "the piece before ends at ({end.quoted()}), but this one starts at ({start.quoted()})"
       :wrong_keyword_depth(kind, depth) => "a {kind.keyword} needs 1 pair of parentheses"
         + " around a keyword, but has {depth}. {advice(kind)}"
     }

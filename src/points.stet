@@ -90,3 +90,21 @@ Point is Shown {
     text
   }
 }
+
+// How many characters of a coordinate an error or a report shows.
+const max_quoted_chars = 40
+
+// The point's text for an error or a report, which mustn't grow with its coordinates.
+internal fn Point.quoted(self) -> Text {
+  var text = "{quoted(@x)} {quoted(@y)}"
+  if @z is some(z) { text.add(" {quoted(z)}") }
+  if @m is some(m) { text.add(" {quoted(m)}") }
+  text
+}
+
+// A long coordinate loses its middle, so that its sign and any exponent still show.
+fn quoted(number: Coordinate) -> Text {
+  text = "{number}"
+  if text.size <= max_quoted_chars { return text }
+  "{text.first_bytes(max_quoted_chars / 2)}...{text.last_bytes(max_quoted_chars / 2)}"
+}

@@ -15,7 +15,7 @@ Repair is Shown {
   fn text(self) -> Text {
     claim result.size <= "{@place}".size + 210
 
-    "{@place}: added ({@added}) to close the ring"
+    "{@place}: added ({@added.quoted()}) to close the ring"
   }
 }
 

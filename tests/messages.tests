@@ -41,6 +41,36 @@ test "a report counts a coordinate's sign, and the repaired ring keeps every dig
   expect write(repaired.shape) == closed and write_unlabeled(repaired.shape) == closed
 }
 
+// Returns a number of `size` characters as it's written out, and then as a message should show it.
+fn number_of(size: Int, start: Str, end: Str) -> (Text, Text) {
+  whole = start + "123456789".repeat(size).first_bytes(size - start.size - end.size) + end
+  (whole, if size > 40 { "{whole[..20]}...{whole[size - 20..]}" } else { whole })
+}
+
+test "each of a point's numbers is shortened once it has over 40 characters" {
+  dimensions = each(Dimensions.all)
+  axis = each(0..dimensions.count)
+  (start, end) = each(("", ""), ("-", ""), ("0.", ""), ("-", "e-9999999999999999"))
+  (whole, shown) = number_of(each(39, 40, 41, 42, 43, 44, 99), start, end)
+
+  // The point, with # for that number.
+  form = List.filled_by(dimensions.count, at => if at == axis { "#" } else { "1" }).join(" ")
+  (point, quoted) = (form.replace("#", whole), form.replace("#", shown))
+  far_form = form.replace("1", "2")
+  (far, far_quoted) = (far_form.replace("#", whole), far_form.replace("#", shown))
+
+  ring = "POLYGON {dimensions.label} (({point}, {far}, {far}))"
+  curve = "COMPOUNDCURVE {dimensions.label} (({far}, {point}), ({far}, {point}))"
+  expect "{refusal(ring).problem}" == "the ring starts at ({quoted}), but ends at ({far_quoted})"
+  expect "{refusal(curve).problem}"
+    == "the piece before ends at ({quoted}), but this one starts at ({far_quoted})"
+
+  repaired = parse_repairing(ring)
+  expect "{repaired.repairs[0]}" == "ring 1, point 4: added ({quoted}) to close the ring"
+  expect "{repaired.repairs[0].added}" == point
+  expect write(repaired.shape).ends_with(" (({point}, {far}, {far}, {point}))")
+}
+
 // ## Any token can be long
 
 // Each sort of number and word. The # is where it's stretched.
