@@ -107,6 +107,22 @@ When an error or a repair is shown as text, a coordinate of over 40 characters a
 differ only in their middle digits look alike there. The points that an error or a repair holds are
 whole, and so is any point, coordinate or shape that you print or write yourself.
 
+## Three limits
+In each of these, the text can't settle what was meant, so it's taken as it's written.
+
+- **Repair keeps a last point that's nearly right.** Ends are compared exactly, and no point is ever
+  moved. So with repair, `POLYGON((0 0,4 0,4 3,0 3,0.0000000000000001 0))` gains a tiny edge, and
+  `POLYGON Z((0 0 5,4 0 5,4 3 5,0 0 6))` a vertical one. If that matters, compare each repair's `added`
+  point with the one before it, which you can find by its `place`. Or use `parse`, whose
+  `:unclosed_ring(first, last)` holds both ends. If they're too close for your purpose, refuse the
+  shape, or correct that last point yourself.
+- **A lost comma can give another shape.** `MULTIPOINT(1 2 3 4)`, meant as two points, is one XYZM
+  point. If you expect certain dimensions, you have to check them, as in `shape.dimensions == :xy`.
+- **A coordinate may not fit a float.** `POINT(1e400 1e-400)` is read and written exactly. As floats,
+  the first has no value, so `float()` returns none, and the second is 0. Keep coordinates as decimals
+  where you can. Before you convert one, or send it to a tool that holds floats, check that `float()`
+  isn't none, and that it's 0 only if the coordinate equals `Unbounded.of_int(0)`.
+
 ## What's proved
 The main claims are in [wkt.stet](wkt.stet) and [proved.stet](proved.stet). They all suppose enough
 memory and stack. A text is *well formed* if it follows the grammar in
@@ -163,6 +179,7 @@ that each keeps its exact value, is only tested. So "no coordinate changes" rest
 - That repair doesn't move an error, on small curved rings of up to three pieces, against a model.
 - The wording of errors and reports, including which characters of a long coordinate they show. Tokens
   of every kind of shape are stretched, as numbers and as words, and no message or report may grow.
+- The examples under [Three limits](#three-limits).
 - That 100 nested collections fit on the stack.
 - Large texts. A ring of a million points (32 MB) is read in under half a second, and takes about
   300 MB. Short numbers cost more for their size, so a text can take over 100 times its size in

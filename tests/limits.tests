@@ -1,0 +1,36 @@
+// The limits that README.md warns of, and what it tells a caller to do about each.
+
+import decimal { Unbounded }
+import wkt { parse, parse_repairing, write }
+
+test "repair keeps a last point that's nearly right, and a refusal holds both ends" {
+  (label, points, first, last) = each(
+    ("", "0 0, 4 0, 4 3, 0 3", "0 0", "0.0000000000000001 0"),
+    (" Z", "0 0 5, 4 0 5, 4 3 5", "0 0 5", "0 0 6"),
+  )
+  text = "POLYGON{label} (({points}, {last}))"
+  expect parse_repairing(text).shape == parse("POLYGON{label} (({points}, {last}, {first}))")
+
+  _ = parse(text) catch error {
+    :unclosed_ring(start, end) = error.problem else panic("another problem")
+    expect parse("MULTIPOINT ({start}, {end})") == parse("MULTIPOINT ({first}, {last})")
+    return
+  }
+
+  expect false
+}
+
+test "a lost comma can give a shape of other dimensions" {
+  shape = parse("MULTIPOINT(1 2 3 4)")
+  expect shape.dimensions == :xyzm and write(shape) == "MULTIPOINT ZM ((1 2 3 4))"
+  expect parse("MULTIPOINT(1 2, 3 4)").dimensions == :xy
+}
+
+test "a coordinate that no float holds is kept exactly" {
+  shape = parse("POINT(1e400 1e-400)")
+  expect write(shape) == "POINT (1e400 1e-400)"
+
+  :point(some(point)) = shape.geometry else panic("not a point")
+  expect point.x.float() is none
+  expect point.y.float() == 0.0 and point.y != Unbounded.of_int(0)
+}
