@@ -1,10 +1,7 @@
 # Notes
 
 ## Open questions
-- **What should writing without labels do with an XYM shape?** The ticket drops every label, but
-  `POINT (1 2 3)` has a height, so that would break rule 2. We keep the rule: an XYM shape that has a
-  point keeps its `M` labels, and a tool that refuses labels will refuse it. We could fail instead.
-  Dropping the measures, or making up heights, would change the numbers.
+None.
 
 ## Rules that must always hold
 1. All the points in a shape have the same dimensions.
@@ -24,6 +21,7 @@
     the fault.
 13. No message or report grows with the length of a number or a word in my text.
 14. Shortening a message never changes a coordinate that I'm given, or one that's written.
+15. Written without labels, an XYM shape that has a point keeps its `M` labels, and doesn't fail.
 
 ## Other rules
 ### Text

@@ -72,3 +72,7 @@ The four above still stand. These also follow from README.md or NOTES.md, but co
 8. **An error's message can be as long as the text.** An unclosed ring whose first x has ten million
    digits gives a message of 10 MB, since a ring's ends are quoted in full. A server that logs errors
    would log all of it. Should the message shorten them, as it does a word?
+
+## What the owner has decided since
+Gap 1 stays as it's built, and is a rule in NOTES.md. Gaps 5, 6 and 7 stay too, and README.md warns of
+them. Gap 8 is fixed. Gaps 2, 3 and 4 are still undecided.
