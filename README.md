@@ -155,8 +155,8 @@ that each keeps its exact value, is only tested. So "no coordinate changes" rest
   proved of the repaired shape, and it's only tested that the place is the same in your text.
   Malformed text is proved to be refused, but what its error says is only tested.
 - **Short messages.** However long a coordinate is, a problem's text is at most 420 bytes besides any
-  word that it quotes, and a report's is at most 210 besides its place. That a quoted word is short is
-  only tested.
+  word that it quotes, and a report's is at most 210 besides its place. It's only tested that a quoted
+  word is short, and that an error adds just its place and position to its problem.
 - **Writing.** `write` labels every keyword, unless the shape is XY, and `parse` reads that text
   back as an equal shape. [src/spelling.stet](src/spelling.stet) defines the exact text.
 - **Writing without labels.** `write_unlabeled` gives `write`'s text with the labels left out, and
