@@ -1,27 +1,21 @@
 # Notes
 
-## Open questions
-None.
-
 ## Rules that must always hold
 1. All the points in a shape have the same dimensions.
-2. A number that's labeled as a measure never becomes a height.
-3. I never get a ring that isn't closed. It's refused, unless I allowed repair.
-4. A repair only adds a ring's first point to its end, by a new straight piece if the ring ends in
-   an arc, and I'm told about each one.
-5. No coordinate is rounded, and writing a shape and reading it back changes none.
-6. An error names the part, ring, piece and point at fault.
-7. No text crashes or hangs my program.
-8. I never get a curve with a gap between its pieces, however it was made.
-9. Reading, repair and writing never bend an arc, straighten it, or turn a line into one.
-10. Both ways of writing give the same numbers, in the same order.
-11. Unless I choose to write without labels, I get the labeled text, and it's no slower for that
-    choice being there.
-12. When an error says "Write it like", its example is of the innermost keyword that I wrote around
-    the fault.
-13. No message or report grows with the length of a number or a word in my text.
-14. Shortening a message never changes a coordinate that I'm given, or one that's written.
-15. Written without labels, an XYM shape that has a point keeps its `M` labels, and doesn't fail.
+2. A number that's labeled as a measure never becomes a height. So when it's written without labels,
+   an XYM shape that has a point keeps its `M` labels, and doesn't fail.
+3. No coordinate is rounded or changed. Both ways of writing give the same numbers in the same
+   order, and they're read back as they were. Shortening a message never changes a coordinate that
+   I'm given, or one that's written.
+4. I never get a ring that isn't closed. It's refused, unless I allowed repair. A repair only adds
+   the ring's first point to its end, by a new straight piece if the ring ends in an arc, and I'm
+   told about each one.
+5. I never get a curve with a gap between its pieces, however it was made.
+6. Reading, repair and writing never bend an arc, straighten it, or turn a line into one.
+7. An error names the part, ring, piece and point at fault. When it says "Write it like", its
+   example is of the innermost keyword that I wrote around the fault.
+8. No message or report grows with the length of a number or a word in my text.
+9. No text crashes or hangs my program.
 
 ## Other rules
 ### Text
@@ -35,11 +29,7 @@ None.
 - A line or a polygon in a COMPOUNDCURVE, CURVEPOLYGON, MULTICURVE or MULTISURFACE means the same
   with or without its keyword, and is written without it. Only those four and collections have
   keywords inside them.
-- Every keyword is written with the shape's label, unless the caller chooses to write without labels.
-  A shape keeps its kind and its pieces, even if it has no arc.
-- Without labels, the text is otherwise the same, with one space after each keyword. An XYM shape
-  with a point anywhere in it keeps all its labels, even on its empty parts. A shape with no points
-  loses them, whatever its dimensions, and so is read back as XY.
+- A shape keeps its kind and its pieces, even if it has no arc.
 
 ### Dimensions
 - Any keyword may have a label. It reaches inward and never sideways, and all must agree. So in
@@ -50,15 +40,13 @@ None.
   first point that differs is the one at fault, even if it's the first that's the odd one out.
 
 ### Curves and rings
-- The measures may differ at the two ends of a ring, and where two pieces meet.
 - Any shape or part can be `EMPTY`. A ring or a piece can't, even with repair.
 - A CURVEPOLYGON's ring that's `EMPTY`, whatever its keyword, or a line of one point, is a short
   ring, and is told that it needs 4 points. A piece of one point is a short line.
+- A ring with fewer than 3 points is refused as too short, and not as unclosed, even with repair.
 - Only GEOMETRYCOLLECTION counts toward the limit on nesting.
 
 ### Repair
-- A ring with fewer than 3 points is refused as too short, and isn't repaired. Nor is a gap between
-  pieces, or a wrong count of points.
 - A repair repeats the whole first point, so a ring whose measures run 0, 4, 7 is closed with 0.
 - The straight piece that closes a ring after an arc starts at the arc's whole last point, including
   its measure.
