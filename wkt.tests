@@ -113,6 +113,10 @@ test "a point with other dimensions is named" {
   expect parse("LINESTRING(0 0 1 1 2 2)") fails Error { problem: :wrong_count(6, none), .. }
 }
 
+test "the first point sets the dimensions, even if it's the odd one out" {
+  expect outcome("LINESTRING (0 0 1, 1 1, 2 2)") == "point 2: this is XY, but the shape is XYZ"
+}
+
 // ## Collections
 
 test "a collection holds any kinds, including other collections" {
@@ -175,6 +179,11 @@ test "no coordinate is rounded" {
 test "a coordinate is its value, however it's spelled" {
   expect outcome("LINESTRING(+1.50 -0, .5 5., 1E3 25e-3)")
     == "LINESTRING (1.5 0, 0.5 5, 1000 0.025)"
+}
+
+test "only a very large or small coordinate is written with an exponent" {
+  expect outcome("POINT (1e20 1000000000000000000000)") == "POINT (100000000000000000000 1e21)"
+  expect outcome("POINT (1e-21 1e-22)") == "POINT (0.000000000000000000001 1e-22)"
 }
 
 test "what isn't a decimal is refused" {
@@ -332,6 +341,18 @@ test "an error says what was expected, and where" {
     == "point 1: a point has 2 to 4 numbers with spaces between them, but this has 1 (line 1, column 7)"
   expect outcome("MULTIPOINT((1 2, 3 4))")
     == "part 1, point 2: a second point isn't allowed inside a single point's parentheses (line 1, column 16)"
+}
+
+test "a line ends at LF or CR LF, and not at a lone CR" {
+  expect outcome("LINESTRING (0 0,\r1 1,\r\n2 2,\r3 x)")
+    == "point 4: expected a number, but found 'x' (line 2, column 8)"
+}
+
+test "malformed text comes before an earlier ring that's unclosed, with repair and without" {
+  text = "POLYGON ((0 0, 4 0, 4 3), (1 1, 2 x))"
+  message = "ring 2, point 2: expected a number, but found 'x' (line 1, column 35)"
+  expect outcome(text) == message
+  expect parse_repairing(text) fails error and "{error}" == message
 }
 
 test "a comma after a single point isn't taken for a second point" {

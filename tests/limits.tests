@@ -34,3 +34,19 @@ test "a coordinate that no float holds is kept exactly" {
   expect point.x.float() is none
   expect point.y.float() == 0.0 and point.y != Unbounded.of_int(0)
 }
+
+test "a ring may have no area or cross itself, and a hole may lie outside its outline" {
+  text = each(
+    "POLYGON ((0 0, 0 0, 0 0, 0 0))",
+    "POLYGON ((0 0, 4 4, 4 0, 0 4, 0 0), (9 9, 9 8, 8 8, 9 9))",
+  )
+  expect write(parse(text)) == text
+  expect parse_repairing(text) == wkt.Repaired { shape: parse(text), repairs: [] }
+}
+
+test "a repair can make measures run backward, and its report shows the point" {
+  repaired = parse_repairing("POLYGON M((0 0 0,4 0 4,4 3 7))")
+  expect write(repaired.shape) == "POLYGON M ((0 0 0, 4 0 4, 4 3 7, 0 0 0))"
+  expect repaired.repairs.map(repair => "{repair}")
+    == ["ring 1, point 4: added (0 0 0) to close the ring"]
+}

@@ -13,6 +13,25 @@ fn refusal(text: Str) -> Error {
   panic("accepted")
 }
 
+test "a word of 40 letters is quoted whole, and one of 41 loses its end" {
+  forty = "x".repeat(40)
+  expect "{refusal("POINT (1 {forty})")}"
+    == "point 1: expected a number, but found '{forty}' (line 1, column 10)"
+  expect "{refusal("POINT (1 {forty}x)")}"
+    == "point 1: expected a number, but found '{forty}...' (line 1, column 10)"
+}
+
+test "a number that's out of range is shortened as a word is" {
+  expect "{refusal("POINT (1e{"9".repeat(50)} 0)")}"
+    == "point 1: 1e99999999999999999999999999999999999999... has over 10,000,000,000,000,000"
+      + " digits when written out (line 1, column 8)"
+}
+
+test "a coordinate is measured as it's written out, and not as it was spelled" {
+  expect "{refusal("POLYGON ((1.{"0".repeat(50)} 0, 4 0, 4 3))")}"
+    == "ring 1, point 3: the ring starts at (1 0), but ends at (4 3)"
+}
+
 test "an unclosed ring's long coordinate is shortened, and the error holds all of it" {
   error = refusal("POLYGON (({tenth} 0, 4 0, 4 3, 0.1 0))")
   expect "{error}"
