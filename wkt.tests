@@ -1,9 +1,5 @@
 import ./src/samples { triangle, whole, xy, xym, xyz }
-
-// Returns the shape as it's written back, or else the error's message.
-fn outcome(text: Str) -> Text {
-  write(parse(text)) catch error { "{error}" }
-}
+import ./tests/helpers { outcome, refusal, refusal_message }
 
 // ## Kinds of shape
 
@@ -289,13 +285,13 @@ test "every wrong depth is counted" {
   )
   depth = each(0..6)
   text = "{keyword} {"(".repeat(depth)}{points}{")".repeat(depth)}"
-  _ = parse(text) catch error {
-    expect not right_depths.has(depth)
-    expect error.problem is :wrong_depth(kind, found) and kind.keyword == keyword and found == depth
-    return
+  if right_depths.has(depth) {
+    expect parse(text) succeeds
+  } else {
+    expect refusal(text).problem is :wrong_depth(kind, found)
+      and kind.keyword == keyword
+      and found == depth
   }
-
-  expect right_depths.has(depth)
 }
 
 test "the parentheses aren't blamed for a word that only starts like a number" {
@@ -349,10 +345,8 @@ test "a line ends at LF or CR LF, and not at a lone CR" {
 }
 
 test "malformed text comes before an earlier ring that's unclosed, with repair and without" {
-  text = "POLYGON ((0 0, 4 0, 4 3), (1 1, 2 x))"
-  message = "ring 2, point 2: expected a number, but found 'x' (line 1, column 35)"
-  expect outcome(text) == message
-  expect parse_repairing(text) fails error and "{error}" == message
+  expect refusal_message("POLYGON ((0 0, 4 0, 4 3), (1 1, 2 x))")
+    == "ring 2, point 2: expected a number, but found 'x' (line 1, column 35)"
 }
 
 test "a comma after a single point isn't taken for a second point" {

@@ -2,22 +2,8 @@
 
 import wkt { Error, Geometry, Place, Shape, parse, parse_repairing, write }
 
+import ./helpers { outcome, refusal_message }
 import /src/samples { triangle, xy }
-
-// Returns the shape as it's written back, or else the error's message.
-fn outcome(text: Str) -> Text {
-  write(parse(text)) catch error { "{error}" }
-}
-
-// Returns the message for a text that's refused in the same way with repair and without.
-fn refusal(text: Str) -> Text {
-  _ = parse_repairing(text) catch error {
-    expect outcome(text) == "{error}"
-    return "{error}"
-  }
-
-  "accepted"
-}
 
 // ## CIRCULARSTRING
 
@@ -31,16 +17,17 @@ test "arcs are read as they are, even in a straight line" {
 test "a CIRCULARSTRING has an odd number of points, at least 3" {
   count = each(0..9)
   text = "CIRCULARSTRING ({List.filled(count, "1 2").join(", ")})"
-  expect refusal(text)
-    == if count is 0 | 3 | 5 | 7 {
-      "accepted"
-    } else {
-      "a CIRCULARSTRING needs an odd number of points, at least 3, but this has {count}"
-    }
+  if count is 0 | 3 | 5 | 7 {
+    expect parse_repairing(text) succeeds
+  } else {
+    expect refusal_message(text)
+      == "a CIRCULARSTRING needs an odd number of points, at least 3, but this has {count}"
+  }
 }
 
 test "a point with other dimensions comes before the count of points" {
-  expect refusal("CIRCULARSTRING (0 0, 1 1 1)") == "point 2: this is XYZ, but the shape is XY"
+  expect refusal_message("CIRCULARSTRING (0 0, 1 1 1)")
+    == "point 2: this is XYZ, but the shape is XY"
 }
 
 // ## COMPOUNDCURVE
@@ -64,21 +51,21 @@ test "the measures at a joint may differ, but the heights may not" {
   expect parse("compoundcurvem{pieces}").dimensions == :xym
   expect outcome("compoundcurvem{pieces}")
     == "COMPOUNDCURVE M (CIRCULARSTRING M (0 0 0, 1 1 1.5, 2 0 3), (2 0 9, 5 0 12))"
-  expect refusal("compoundcurvez{pieces}")
+  expect refusal_message("compoundcurvez{pieces}")
     == "piece 2, point 1: the piece before ends at (2 0 3), but this one starts at (2 0 9)"
 }
 
 test "a piece's label doesn't reach the next, and has to agree with the others" {
-  expect refusal("COMPOUNDCURVE (CIRCULARSTRING M (0 0 0, 1 1 1, 2 0 2), (2 0 2, 3 0 3))")
+  expect refusal_message("COMPOUNDCURVE (CIRCULARSTRING M (0 0 0, 1 1 1, 2 0 2), (2 0 2, 3 0 3))")
     == "piece 2, point 1: this is XYZ, but the shape is XYM"
-  expect refusal("COMPOUNDCURVE Z (LINESTRING M (0 0 0, 1 1 1))")
+  expect refusal_message("COMPOUNDCURVE Z (LINESTRING M (0 0 0, 1 1 1))")
     == "piece 1: this is XYM, but the shape is XYZ (line 1, column 18)"
 }
 
 test "a piece can't be empty" {
-  expect refusal("COMPOUNDCURVE ((0 0, 1 1), {each("EMPTY", "()", "LINESTRING EMPTY")})")
+  expect refusal_message("COMPOUNDCURVE ((0 0, 1 1), {each("EMPTY", "()", "LINESTRING EMPTY")})")
     == "piece 2: a line needs at least 2 points, but this has 0"
-  expect refusal("COMPOUNDCURVE (CIRCULARSTRING EMPTY, (0 0, 1 1))")
+  expect refusal_message("COMPOUNDCURVE (CIRCULARSTRING EMPTY, (0 0, 1 1))")
     == "piece 1: a CIRCULARSTRING needs an odd number of points, at least 3, but this has 0"
 }
 
@@ -89,26 +76,26 @@ test "faults are found piece by piece: dimensions, then the count, then a gap" {
     ("(5 5)", "piece 2: a line needs"),
     ("(5 5, 6 6)", "piece 2, point 1: the piece before ends at (1 1)"),
   )
-  expect refusal("COMPOUNDCURVE ((0 0, 1 1), {piece}, (9 9 9))").starts_with(message_start)
+  expect refusal_message("COMPOUNDCURVE ((0 0, 1 1), {piece}, (9 9 9))").starts_with(message_start)
 }
 
 test "any other piece is told what's allowed" {
   word = each("POINT", "POLYGON", "COMPOUNDCURVE", "GEOMETRYCOLLECTION", "CLOTHOID", "M")
-  expect refusal("COMPOUNDCURVE ({word} (1 2))")
+  expect refusal_message("COMPOUNDCURVE ({word} (1 2))")
     == "piece 1: expected a piece, which may be a line or a CIRCULARSTRING,"
       + " but found '{word}' (line 1, column 16)"
 }
 
 test "a piece's parentheses are counted from its own keyword, if it has one" {
-  expect refusal("COMPOUNDCURVE (CIRCULARSTRING ((0 0, 1 1, 2 0)))")
+  expect refusal_message("COMPOUNDCURVE (CIRCULARSTRING ((0 0, 1 1, 2 0)))")
     == "piece 1, point 1: a CIRCULARSTRING needs 1 pair of parentheses here, but has 2."
       + " Write it like CIRCULARSTRING (0 0, 2 2, 4 0) (line 1, column 32)"
-  expect refusal("COMPOUNDCURVE (CIRCULARSTRING (0 0, 1 1, 2 0), 2 0, 3 0)")
+  expect refusal_message("COMPOUNDCURVE (CIRCULARSTRING (0 0, 1 1, 2 0), 2 0, 3 0)")
     .starts_with("piece 2: a COMPOUNDCURVE needs 2 pairs of parentheses here, but has 1.")
 }
 
 test "a LINESTRING has no keywords inside it, even as a piece" {
-  expect refusal("COMPOUNDCURVE (LINESTRING (0 0, CIRCULARSTRING (0 0, 1 1, 2 0)))")
+  expect refusal_message("COMPOUNDCURVE (LINESTRING (0 0, CIRCULARSTRING (0 0, 1 1, 2 0)))")
     .starts_with("piece 1, point 2: a LINESTRING can't have a keyword inside it.")
 }
 
@@ -126,7 +113,7 @@ test "a gap is refused in the same way in a text, with repair and when it's buil
   text = "MULTICURVE (EMPTY, COMPOUNDCURVE ((0 0, 2 0), CIRCULARSTRING (2 0.001, 3 1, 4 0)))"
   message =
     "part 2, piece 2, point 1: the piece before ends at (2 0), but this one starts at (2 0.001)"
-  expect refusal(text) == message
+  expect refusal_message(text) == message
 
   :point(some(start)) = parse("POINT (2 0.001)").geometry else panic("not a point")
   built = Geometry.multi_curve([
@@ -136,25 +123,19 @@ test "a gap is refused in the same way in a text, with repair and when it's buil
       :circular_string([start, xy(3, 1), xy(4, 0)]),
     ]),
   ])
-  _ = Shape.new(:xy, built) catch error {
-    expect error
-      == Error { problem: :gap(xy(2, 0), start), place: Place { parts: [2], piece: 2, point: 1 } }
-    expect "{error}" == message
-    return
-  }
-
-  expect false
+  gap = Error { problem: :gap(xy(2, 0), start), place: Place { parts: [2], piece: 2, point: 1 } }
+  expect Shape.new(:xy, built) fails error and error == gap and "{error}" == message
 }
 
 test "any other part of a MULTICURVE is told what's allowed" {
   word = each("POINT", "POLYGON", "MULTILINESTRING", "MULTICURVE", "NURBSCURVE")
-  expect refusal("MULTICURVE ({word} (1 2))")
+  expect refusal_message("MULTICURVE ({word} (1 2))")
     == "part 1: expected a part, which may be a line, a CIRCULARSTRING or a COMPOUNDCURVE,"
       + " but found '{word}' (line 1, column 13)"
 }
 
 test "a MULTILINESTRING can't have arcs" {
-  expect refusal("MULTILINESTRING (CIRCULARSTRING (0 0, 1 1, 2 0))")
+  expect refusal_message("MULTILINESTRING (CIRCULARSTRING (0 0, 1 1, 2 0))")
     .starts_with("part 1: a MULTILINESTRING can't have a keyword inside it.")
 }
 
@@ -177,9 +158,11 @@ test "a ring without an arc needs 4, counting each joint once" {
     ("CIRCULARSTRING EMPTY", 0),
     ("COMPOUNDCURVE EMPTY", 0),
   )
-  expect refusal("CURVEPOLYGON ({ring})")
+  expect refusal_message("CURVEPOLYGON ({ring})")
     == "ring 1: a ring needs at least 4 points, but this has {count}"
-  expect refusal("CURVEPOLYGON (COMPOUNDCURVE ((0 0, 4 0), (4 0, 4 3), (4 3, 0 0)))") == "accepted"
+  expect parse_repairing(
+    "CURVEPOLYGON (COMPOUNDCURVE ((0 0, 4 0), (4 0, 4 3), (4 3, 0 0)))"
+  ) succeeds
 }
 
 test "a curved ring has to end at the same height, but not at the same measure" {
@@ -206,17 +189,17 @@ test "the faults of an open ring's pieces come first, and are placed in the text
     ("COMPOUNDCURVE ((0 0, 4 0), CIRCULARSTRING (4 0, 4 3))", "ring 1, piece 2: a CIRCULARSTRING"),
     ("COMPOUNDCURVE ((0 0, 4 0), (4 1, 4 3))", "ring 1, piece 2, point 1: the piece before"),
   )
-  expect refusal("CURVEPOLYGON ({ring})").starts_with(message_start)
+  expect refusal_message("CURVEPOLYGON ({ring})").starts_with(message_start)
 }
 
 test "a ring's missing parentheses are explained" {
-  expect refusal("CURVEPOLYGON (0 0, 4 0, 4 3, 0 0)")
+  expect refusal_message("CURVEPOLYGON (0 0, 4 0, 4 3, 0 0)")
     == "ring 1: a CURVEPOLYGON needs 2 pairs of parentheses here, but has 1. Write it like"
       + " CURVEPOLYGON ((0 0, 9 0, 9 9, 0 0), CIRCULARSTRING (5 2, 7 2, 5 2)) (line 1, column 15)"
 }
 
 test "any other ring is told what's allowed" {
-  expect refusal("CURVEPOLYGON (POLYGON ((0 0, 4 0, 4 3, 0 0)))")
+  expect refusal_message("CURVEPOLYGON (POLYGON ((0 0, 4 0, 4 3, 0 0)))")
     == "ring 1: expected a ring, which may be a line, a CIRCULARSTRING or a COMPOUNDCURVE,"
       + " but found 'POLYGON' (line 1, column 15)"
 }
@@ -253,14 +236,14 @@ test "a polygon means the same with or without its keyword, and a CURVEPOLYGON s
 }
 
 test "a POLYGON has no keywords inside it, even as a part" {
-  expect refusal("MULTISURFACE (POLYGON (CIRCULARSTRING (0 0, 4 0, 0 0)))")
+  expect refusal_message("MULTISURFACE (POLYGON (CIRCULARSTRING (0 0, 4 0, 0 0)))")
     == "part 1, ring 1: a POLYGON can't have a keyword inside it."
       + " Write it like POLYGON ((0 0, 4 0, 4 3, 0 0)) (line 1, column 24)"
 }
 
 test "any other part of a MULTISURFACE is told what's allowed" {
   word = each("LINESTRING", "CIRCULARSTRING", "MULTIPOLYGON", "MULTISURFACE", "TRIANGLE")
-  expect refusal("MULTISURFACE ({word} EMPTY)")
+  expect refusal_message("MULTISURFACE ({word} EMPTY)")
     == "part 1: expected a part, which may be a polygon or a CURVEPOLYGON,"
       + " but found '{word}' (line 1, column 15)"
 }
@@ -280,31 +263,33 @@ test "only collections count toward the limit on nesting" {
 
 test "a keyword in a bare line is explained by the kind around that line" {
   keyword = each("COMPOUNDCURVE", "CURVEPOLYGON", "MULTICURVE")
-  expect refusal("{keyword} ((0 0, CIRCULARSTRING (0 0, 1 1, 2 0)))").contains(
+  expect refusal_message("{keyword} ((0 0, CIRCULARSTRING (0 0, 1 1, 2 0)))").contains(
     " 1, point 2: a {keyword} needs 1 pair of parentheses around a keyword, but has 2."
       + " Write it like {keyword} ("
   )
 }
 
 test "an arc with a pair of parentheses too many is shown how to stay an arc" {
-  expect refusal("CURVEPOLYGON ((CIRCULARSTRING (0 0, 4 0, 0 0)))")
+  expect refusal_message("CURVEPOLYGON ((CIRCULARSTRING (0 0, 4 0, 0 0)))")
     == "ring 1, point 1: a CURVEPOLYGON needs 1 pair of parentheses around a keyword, but has 2."
       + " Write it like CURVEPOLYGON ((0 0, 9 0, 9 9, 0 0), CIRCULARSTRING (5 2, 7 2, 5 2))"
       + " (line 1, column 16)"
 }
 
 test "a keyword in a bare polygon gets the count of the MULTISURFACE's open parentheses" {
-  expect refusal("MULTISURFACE (((CIRCULARSTRING (0 0, 4 0, 0 0))))")
+  expect refusal_message("MULTISURFACE (((CIRCULARSTRING (0 0, 4 0, 0 0))))")
     == "part 1, ring 1, point 1: a MULTISURFACE needs 1 pair of parentheses around a keyword,"
       + " but has 3. Write it like MULTISURFACE (((0 0, 4 0, 4 3, 0 0)),"
       + " CURVEPOLYGON (CIRCULARSTRING (5 0, 7 0, 5 0))) (line 1, column 17)"
-  expect refusal("MULTISURFACE ((CIRCULARSTRING (0 0, 4 0, 0 0)))").starts_with(
+  expect refusal_message("MULTISURFACE ((CIRCULARSTRING (0 0, 4 0, 0 0)))").starts_with(
     "part 1, ring 1: a MULTISURFACE needs 1 pair of parentheses around a keyword, but has 2."
   )
 }
 
 test "the innermost keyword is named, and only its own parentheses are counted" {
-  expect refusal("CURVEPOLYGON (COMPOUNDCURVE ((0 0, 2 0, CIRCULARSTRING (2 0, 1 1, 0 0))))")
+  expect refusal_message(
+    "CURVEPOLYGON (COMPOUNDCURVE ((0 0, 2 0, CIRCULARSTRING (2 0, 1 1, 0 0))))"
+  )
     == "ring 1, piece 1, point 3: a COMPOUNDCURVE needs 1 pair of parentheses around a keyword,"
       + " but has 2. Write it like COMPOUNDCURVE ((0 0, 2 0), CIRCULARSTRING (2 0, 3 1, 4 0))"
       + " (line 1, column 41)"

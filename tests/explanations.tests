@@ -5,7 +5,8 @@ import decimal { Unbounded }
 import sim { Sim, one_of }
 import wkt { Coordinate, Dimensions, Error, Kind, Problem, Shape }
 
-import ./sketches { Sketch, geometry_of, tokens_of }
+import ./helpers { has_keywords_inside, tokens_of }
+import ./sketches { Sketch, geometry_of }
 
 // What can be put into a text: each sort of token, and words that only start like one.
 const strays: List<Text> = [
@@ -88,10 +89,6 @@ fn open_keyword(tokens: [Text]) -> Size {
 }
 
 fn open_kind(tokens: [Text]) -> Kind? { kind_named(tokens[open_keyword(tokens)]) }
-
-fn has_keywords_inside(kind: Kind) -> Bool {
-  kind is :collection | :compound_curve | :curve_polygon | :multi_curve | :multi_surface
-}
 
 fn run_size(tokens: [Text], is_in_run: fn(Text) -> Bool) -> Int {
   tokens.find_where(token => not is_in_run(token)) else tokens.size

@@ -3,6 +3,7 @@
 import sim { Sim }
 import wkt { Dimensions, Error, Geometry, Place, Shape }
 
+import ./helpers { refusal }
 import ./sketches { Loop, Sketch, Spot, geometry_of, polygon_of }
 
 fn text_of(sketch: Sketch, dimensions: Dimensions) -> Text {
@@ -78,12 +79,7 @@ test "an error names the point that was damaged" (members: List<List<List<Loop>>
   for extra in [" 7", " 7 8 9", " x", " ("] {
     var damaged = pieces(members)
     extend_point(edit damaged, index, extra)
-    _ = wkt.parse(damaged.join(",")) catch error {
-      expect error.place == all[index]
-      continue
-    }
-
-    expect false
+    expect refusal(damaged.join(",")).place == all[index]
   }
 }
 
@@ -114,11 +110,7 @@ test "each ring that's opened is refused or reported" (members: List<List<List<L
   expect wkt.parse_repairing(text) == wkt.Repaired { shape, repairs: expected }
 
   first = expected.first() else return
-  _ = wkt.parse(text) catch error {
-    expect error.problem is :unclosed_ring(_, _)
-    expect error.place == Place { ..first.place, point: first.place.point.map(added => added - 1) }
-    return
-  }
-
-  expect false
+  error = refusal(text)
+  expect error.problem is :unclosed_ring(_, _)
+  expect error.place == Place { ..first.place, point: first.place.point.map(added => added - 1) }
 }

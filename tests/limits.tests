@@ -3,6 +3,8 @@
 import decimal { Unbounded }
 import wkt { parse, parse_repairing, write }
 
+import ./helpers { refusal }
+
 test "repair keeps a last point that's nearly right, and a refusal holds both ends" {
   (label, points, first, last) = each(
     ("", "0 0, 4 0, 4 3, 0 3", "0 0", "0.0000000000000001 0"),
@@ -11,13 +13,8 @@ test "repair keeps a last point that's nearly right, and a refusal holds both en
   text = "POLYGON{label} (({points}, {last}))"
   expect parse_repairing(text).shape == parse("POLYGON{label} (({points}, {last}, {first}))")
 
-  _ = parse(text) catch error {
-    :unclosed_ring(start, end) = error.problem else panic("another problem")
-    expect parse("MULTIPOINT ({start}, {end})") == parse("MULTIPOINT ({first}, {last})")
-    return
-  }
-
-  expect false
+  :unclosed_ring(start, end) = refusal(text).problem else panic("another problem")
+  expect parse("MULTIPOINT ({start}, {end})") == parse("MULTIPOINT ({first}, {last})")
 }
 
 test "a lost comma can give a shape of other dimensions" {

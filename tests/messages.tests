@@ -1,17 +1,13 @@
 // Tests that errors and reports stay short, and that the points behind them stay whole.
 
 import sim { Sim, one_of }
-import wkt { Dimensions, Error, Kind, Shape, parse, parse_repairing, write, write_unlabeled }
+import wkt { Dimensions, Kind, Shape, parse, parse_repairing, write, write_unlabeled }
 
-import ./sketches { Sketch, geometry_of, tokens_of }
+import ./helpers { refusal, tokens_of }
+import ./sketches { Sketch, geometry_of }
 
 // The exact value of the float that's nearest to 0.1.
 const tenth = "0.1000000000000000055511151231257827021181583404541015625"
-
-fn refusal(text: Str) -> Error {
-  _ = parse(text) catch error { return error }
-  panic("accepted")
-}
 
 test "a word of 40 letters is quoted whole, and one of 41 loses its end" {
   forty = "x".repeat(40)

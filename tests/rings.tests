@@ -2,6 +2,8 @@
 
 import wkt
 
+import ./helpers { refusal }
+
 // A line or a CIRCULARSTRING, with each point as it's written.
 data Run { is_arc: Bool, points: List<Text> }
 
@@ -67,10 +69,10 @@ fn expect_as_modeled(runs: [Run], is_compound: Bool) {
     return
   }
 
-  error = refusal(() => { _ = wkt.parse(text) })
+  error = refusal(text)
   expect "{error.place}" == at and error.problem.name == name
   if name != "unclosed_ring" {
-    expect refusal(() => { _ = wkt.parse_repairing(text) }) == error
+    expect wkt.parse_repairing(text) fails repairing and repairing == error
     return
   }
 
@@ -86,11 +88,6 @@ fn expect_as_modeled(runs: [Run], is_compound: Bool) {
   expect wkt.write(repaired.shape) == polygon_text(closed, has_pieces)
   expect repaired.repairs.map(repair => "{repair}")
     == ["{added}: added ({start}) to close the ring"]
-}
-
-fn refusal(read: fn() fails wkt.Error) -> wkt.Error {
-  read() catch error { return error }
-  panic("accepted")
 }
 
 test "every small ring is accepted, refused and repaired as the model says" {

@@ -1,7 +1,7 @@
 // A Shape can't be generated, so sketches are, and every one of them makes a valid shape.
 
 import decimal { Unbounded }
-import wkt { Coordinate, Curve, Dimensions, Geometry, Piece, Point, Shape, Surface }
+import wkt { Coordinate, Curve, Dimensions, Geometry, Piece, Point, Surface }
 
 // Up to 38 digits, which is more than a float or an Int holds.
 pub data Number { high: Int, low: u64, exponent: Exponent }
@@ -151,9 +151,4 @@ pub fn geometry_of(sketch: Sketch, dimensions: Dimensions) -> Geometry {
     :multi_curve(tracks) => :multi_curve(tracks.map(track => curve_of(track, dimensions)))
     :multi_surface(areas) => :multi_surface(areas.map(area => surface_of(area, dimensions)))
   }
-}
-
-pub fn tokens_of(shape: Shape) -> List<Text> {
-  spaced = wkt.write(shape).replace("(", " ( ").replace(")", " ) ").replace(",", " , ")
-  spaced.words().map(token => Text(token))
 }

@@ -5,6 +5,7 @@
 import sim { Sim, one_of }
 import wkt { Curve, Dimensions, Error, Geometry, Piece, Place, Point, Repair, Shape }
 
+import ./helpers { has_keywords_inside, refusal }
 import ./sketches { Sketch, geometry_of }
 
 // A whole point is one token. `place` is what an error at the token should name.
@@ -31,7 +32,8 @@ fn Speller.put(edit self, text: Str, place: Place) { @tokens.push(Token { text, 
 
 fn Speller.geometry(edit self, geometry: Geometry, place: Place, is_under_label: Bool) {
   // Only a measure without a height can't be inferred, and members can carry their own labels.
-  needs_label = @dimensions == :xym and not is_under_label and not has_keywords_inside(geometry)
+  needs_label =
+    @dimensions == :xym and not is_under_label and not has_keywords_inside(geometry.kind())
   is_labeled = @dimensions != :xy and (needs_label or toss())
   label = if is_labeled { one_of(["", " "]) + any_case(@dimensions.label) } else { "" }
   @has_label = @has_label or is_labeled
@@ -72,10 +74,6 @@ fn Speller.geometry(edit self, geometry: Geometry, place: Place, is_under_label:
       speller.member(member, part, is_under_label or is_labeled)
     })
   }
-}
-
-fn has_keywords_inside(geometry: Geometry) -> Bool {
-  geometry.kind() is :collection | :compound_curve | :curve_polygon | :multi_curve | :multi_surface
 }
 
 fn as_geometry(curve: Curve) -> Geometry {
@@ -222,15 +220,10 @@ fn Speller.shape(self, sketch: Sketch) -> Shape {
 }
 
 // Returns the error from a text that has each token on a line of its own, with one replaced.
-fn Speller.error_with(self, index: Size, replacement: Str) -> Error? {
+fn Speller.error_with(self, index: Size, replacement: Str) -> Error {
   var lines = @tokens.map(token => token.text)
   lines[index] = replacement
   refusal(lines.join("\n"))
-}
-
-fn refusal(text: Str) -> Error? {
-  _ = wkt.parse(text) catch error { return error }
-  none
 }
 
 test "every spelling of a shape is read as that shape" (sketch: Sketch, dimensions: Dimensions) {
@@ -242,7 +235,7 @@ test "an error names the place of a damaged token" (sketch: Sketch, dimensions: 
   speller = spell(sketch, Speller { dimensions })
   for _ in 0..8 {
     index = Sim.below(speller.tokens.size)
-    error = speller.error_with(index, " ?") else panic("accepted")
+    error = speller.error_with(index, " ?")
     expect error.problem is :unexpected(_, some("?"))
     expect error.place == speller.tokens[index].place
     expect error.position is some(at) and at.line == index + 1 and at.column == 2
@@ -261,7 +254,7 @@ test "an error names a point with other dimensions" (sketch: Sketch, dimensions:
   index = one_of(suspects)
   for count in 1..=5 {
     if count == dimensions.count { continue }
-    expect speller.error_with(index, "7 ".repeat(count))?.place == tokens[index].place
+    expect speller.error_with(index, "7 ".repeat(count)).place == tokens[index].place
   }
 }
 
@@ -272,7 +265,7 @@ test "each open ring is refused, or reported in full" (sketch: Sketch, dimension
     == wkt.Repaired { shape: speller.shape(sketch), repairs: speller.repairs }
 
   first = speller.repairs.first() else return
-  error = refusal(text) else panic("accepted")
+  error = refusal(text)
   expect error.problem is :unclosed_ring(start, _) and start == first.added
   expect error.place == speller.open_ends[0]
 }
