@@ -60,7 +60,7 @@ fn line_of(sketch: Path?, dimensions: Dimensions) -> List<Point> {
   ([path.first, path.second] + path.rest).map(spot => spot.point(dimensions))
 }
 
-pub fn polygon_of(loops: [Loop], dimensions: Dimensions) -> List<List<Point>> {
+fn polygon_of(loops: [Loop], dimensions: Dimensions) -> List<List<Point>> {
   loops.map(ring => {
     start = ring.start.point(dimensions)
     [start] + line_of(ring.path, dimensions) + [start]

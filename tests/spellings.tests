@@ -9,7 +9,12 @@ import ./helpers { has_keywords_inside, refusal }
 import ./sketches { Sketch, geometry_of }
 
 // A whole point is one token. `place` is what an error at the token should name.
-data Token { text: Text, place: Place, is_point: Bool = false }
+data Token {
+  text: Text,
+  place: Place,
+  is_point: Bool = false,
+  is_bare_part: Bool = false,  // A MULTIPOINT's point that has no parentheses of its own.
+}
 
 type Speller {
   dimensions: Dimensions,
@@ -48,6 +53,7 @@ fn Speller.geometry(edit self, geometry: Geometry, place: Place, is_under_label:
       bare = Place { ..part, point: 1 }
       if parts[index] is some(point) and toss() {
         speller.point(point, bare)
+        speller.tokens[speller.tokens.size - 1].is_bare_part = true
       } else {
         speller.lone_point(parts[index], part, bare)
       }
@@ -219,6 +225,11 @@ fn Speller.shape(self, sketch: Sketch) -> Shape {
   Shape.new(if shows_dimensions { @dimensions } else { :xy }, geometry_of(sketch, @dimensions))
 }
 
+// Returns the indexes of the tokens that are points.
+fn Speller.point_indexes(self) -> List<Int> {
+  List.filled_by(@tokens.size, index => index).filter(index => @tokens[index].is_point)
+}
+
 // Returns the error from a text that has each token on a line of its own, with one replaced.
 fn Speller.error_with(self, index: Size, replacement: Str) -> Error {
   var lines = @tokens.map(token => token.text)
@@ -244,18 +255,39 @@ test "an error names the place of a damaged token" (sketch: Sketch, dimensions: 
 
 test "an error names a point with other dimensions" (sketch: Sketch, dimensions: Dimensions) {
   speller = spell(sketch, Speller { dimensions })
-  tokens = speller.tokens
-  points = List.filled_by(tokens.size, index => index).filter(index => tokens[index].is_point)
+  points = speller.point_indexes()
 
   // Without a label, the first point sets the dimensions, and so it can't be the one at fault.
   suspects = points[min(Int(not speller.has_label), points.size)..]
   if suspects.is_empty() { return }
 
   index = one_of(suspects)
+  point = speller.tokens[index]
   for count in 1..=5 {
     if count == dimensions.count { continue }
-    expect speller.error_with(index, "7 ".repeat(count)).place == tokens[index].place
+    expect speller.error_with(index, "7 ".repeat(count)).place == point.place
   }
+
+  for extra in ["7", "7 8 9"] {
+    expect speller.error_with(index, "{point.text} {extra}").place == point.place
+  }
+}
+
+test "an error names a point that has a word or a '(' after it" (
+  sketch: Sketch,
+  dimensions: Dimensions,
+) {
+  speller = spell(sketch, Speller { dimensions })
+  points = speller.point_indexes()
+  if points.is_empty() { return }
+
+  index = one_of(points)
+  point = speller.tokens[index]
+  expect speller.error_with(index, "{point.text} x").place == point.place
+
+  // A '(' ends a point's numbers, and so a bare part has already been read.
+  expect speller.error_with(index, "{point.text} (").place
+    == if point.is_bare_part { Place { parts: point.place.parts } } else { point.place }
 }
 
 test "each open ring is refused, or reported in full" (sketch: Sketch, dimensions: Dimensions) {
