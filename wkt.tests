@@ -1,5 +1,5 @@
 import ./src/samples { triangle, whole, xy, xym, xyz }
-import ./tests/helpers { outcome, refusal, refusal_message }
+import ./tests/helpers { outcome, refusal_message }
 
 // ## Kinds of shape
 
@@ -249,78 +249,6 @@ test "repair doesn't hide other faults, or change how they're counted" {
     problem: :mixed_dimensions(:xy, :xyz),
     ..,
   }
-}
-
-// ## Wrong nesting
-
-test "missing parentheses are explained" {
-  expect outcome("POLYGON(0 0, 4 0, 4 3, 0 0)")
-    == "ring 1: a POLYGON needs 2 pairs of parentheses here, but has 1."
-      + " Write it like POLYGON ((0 0, 4 0, 4 3, 0 0)) (line 1, column 9)"
-  expect outcome("MULTIPOLYGON(((0 0, 4 0, 4 3, 0 0)), (5 5, 6 5, 6 6, 5 5))")
-    .starts_with("part 2, ring 1: a MULTIPOLYGON needs 3 pairs of parentheses here, but has 2.")
-}
-
-test "extra parentheses are explained" {
-  expect outcome("LINESTRING(0 0, (4 3))")
-    == "point 2: a LINESTRING needs 1 pair of parentheses here, but has 2."
-      + " Write it like LINESTRING (0 0, 4 3) (line 1, column 17)"
-  expect outcome("GEOMETRYCOLLECTION(POINT EMPTY, POLYGON(( ((0 0, 4 0, 4 3, 0 0)) )))")
-    .starts_with("part 2, ring 1, point 1: a POLYGON needs 2 pairs of parentheses here, but has 4.")
-}
-
-test "every wrong depth is counted" {
-  (keyword, points, right_depths) = each(
-    ("POINT", "1 2", [1, 1]),
-    ("LINESTRING", "0 0, 1 1", [1, 1]),
-    ("POLYGON", "0 0, 4 0, 4 3, 0 0", [2, 2]),
-    ("MULTIPOINT", "1 2", [1, 2]),
-    ("MULTILINESTRING", "0 0, 1 1", [2, 2]),
-    ("MULTIPOLYGON", "0 0, 4 0, 4 3, 0 0", [3, 3]),
-    ("CIRCULARSTRING", "0 0, 2 2, 4 0", [1, 1]),
-    ("COMPOUNDCURVE", "0 0, 1 1", [2, 2]),
-    ("CURVEPOLYGON", "0 0, 4 0, 4 3, 0 0", [2, 2]),
-    ("MULTICURVE", "0 0, 1 1", [2, 2]),
-    ("MULTISURFACE", "0 0, 4 0, 4 3, 0 0", [3, 3]),
-  )
-  depth = each(0..6)
-  text = "{keyword} {"(".repeat(depth)}{points}{")".repeat(depth)}"
-  if right_depths.has(depth) {
-    expect parse(text) succeeds
-  } else {
-    expect refusal(text).problem is :wrong_depth(kind, found)
-      and kind.keyword == keyword
-      and found == depth
-  }
-}
-
-test "the parentheses aren't blamed for a word that only starts like a number" {
-  expect outcome("POINT 3D (1 2 3)") == "expected '(' or EMPTY, but found '3D' (line 1, column 7)"
-  expect outcome("POLYGON((0 0, 4 0, 4 3, 0 0), ...)")
-    == "ring 2: expected '(' or EMPTY, but found '...' (line 1, column 31)"
-}
-
-test "a MULTIPOINT or a MULTIPOLYGON has no keywords inside it, and a collection needs them" {
-  expect outcome("MULTIPOINT(1 2, POINT(3 4))")
-    == "part 2, point 1: a MULTIPOINT can't have a keyword inside it."
-      + " Write it like MULTIPOINT ((0 0), (4 3)) (line 1, column 17)"
-  expect parse("MULTIPOLYGON(POLYGON EMPTY)") fails Error {
-    problem: :misplaced_keyword(:multi_polygon),
-    ..,
-  }
-
-  expect parse("GEOMETRYCOLLECTION((1 2))") fails Error { problem: :unexpected(:keyword, _), .. }
-  expect parse("GEOMETRYCOLLECTION POINT(1 2)") fails Error {
-    problem: :unexpected(:opening, _),
-    ..,
-  }
-}
-
-test "the examples in the messages are right" {
-  kind = each(Kind.all)
-  text = "{kind.keyword} {kind.example}"
-  expect outcome(text) == text
-  expect kind.example.bytes.skip(0, "(") == kind.depth
 }
 
 // ## Malformed text

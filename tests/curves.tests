@@ -1,4 +1,4 @@
-// Examples of the kinds that have arcs.
+// Examples of the kinds that have arcs. Those of wrong nesting are in nesting.tests.
 
 import wkt { Error, Geometry, Place, Shape, parse, parse_repairing, write }
 
@@ -86,19 +86,6 @@ test "any other piece is told what's allowed" {
       + " but found '{word}' (line 1, column 16)"
 }
 
-test "a piece's parentheses are counted from its own keyword, if it has one" {
-  expect refusal_message("COMPOUNDCURVE (CIRCULARSTRING ((0 0, 1 1, 2 0)))")
-    == "piece 1, point 1: a CIRCULARSTRING needs 1 pair of parentheses here, but has 2."
-      + " Write it like CIRCULARSTRING (0 0, 2 2, 4 0) (line 1, column 32)"
-  expect refusal_message("COMPOUNDCURVE (CIRCULARSTRING (0 0, 1 1, 2 0), 2 0, 3 0)")
-    .starts_with("piece 2: a COMPOUNDCURVE needs 2 pairs of parentheses here, but has 1.")
-}
-
-test "a LINESTRING has no keywords inside it, even as a piece" {
-  expect refusal_message("COMPOUNDCURVE (LINESTRING (0 0, CIRCULARSTRING (0 0, 1 1, 2 0)))")
-    .starts_with("piece 1, point 2: a LINESTRING can't have a keyword inside it.")
-}
-
 // ## MULTICURVE
 
 test "a part can be empty, and keeps its kind" {
@@ -132,11 +119,6 @@ test "any other part of a MULTICURVE is told what's allowed" {
   expect refusal_message("MULTICURVE ({word} (1 2))")
     == "part 1: expected a part, which may be a line, a CIRCULARSTRING or a COMPOUNDCURVE,"
       + " but found '{word}' (line 1, column 13)"
-}
-
-test "a MULTILINESTRING can't have arcs" {
-  expect refusal_message("MULTILINESTRING (CIRCULARSTRING (0 0, 1 1, 2 0))")
-    .starts_with("part 1: a MULTILINESTRING can't have a keyword inside it.")
 }
 
 // ## CURVEPOLYGON
@@ -192,12 +174,6 @@ test "the faults of an open ring's pieces come first, and are placed in the text
   expect refusal_message("CURVEPOLYGON ({ring})").starts_with(message_start)
 }
 
-test "a ring's missing parentheses are explained" {
-  expect refusal_message("CURVEPOLYGON (0 0, 4 0, 4 3, 0 0)")
-    == "ring 1: a CURVEPOLYGON needs 2 pairs of parentheses here, but has 1. Write it like"
-      + " CURVEPOLYGON ((0 0, 9 0, 9 9, 0 0), CIRCULARSTRING (5 2, 7 2, 5 2)) (line 1, column 15)"
-}
-
 test "any other ring is told what's allowed" {
   expect refusal_message("CURVEPOLYGON (POLYGON ((0 0, 4 0, 4 3, 0 0)))")
     == "ring 1: expected a ring, which may be a line, a CIRCULARSTRING or a COMPOUNDCURVE,"
@@ -235,12 +211,6 @@ test "a polygon means the same with or without its keyword, and a CURVEPOLYGON s
   expect outcome(text) == "MULTISURFACE ({rings}, EMPTY, CURVEPOLYGON {rings}, CURVEPOLYGON EMPTY)"
 }
 
-test "a POLYGON has no keywords inside it, even as a part" {
-  expect refusal_message("MULTISURFACE (POLYGON (CIRCULARSTRING (0 0, 4 0, 0 0)))")
-    == "part 1, ring 1: a POLYGON can't have a keyword inside it."
-      + " Write it like POLYGON ((0 0, 4 0, 4 3, 0 0)) (line 1, column 24)"
-}
-
 test "any other part of a MULTISURFACE is told what's allowed" {
   word = each("LINESTRING", "CIRCULARSTRING", "MULTIPOLYGON", "MULTISURFACE", "TRIANGLE")
   expect refusal_message("MULTISURFACE ({word} EMPTY)")
@@ -257,49 +227,6 @@ test "only collections count toward the limit on nesting" {
   text = "GEOMETRYCOLLECTION (".repeat(100) + parcels + ")".repeat(100)
   expect outcome(text) == text
   expect parse("GEOMETRYCOLLECTION ({text})") fails Error { problem: :too_many_collections, .. }
-}
-
-// ## A keyword inside a member that has none of its own
-
-test "a keyword in a bare line is explained by the kind around that line" {
-  keyword = each("COMPOUNDCURVE", "CURVEPOLYGON", "MULTICURVE")
-  expect refusal_message("{keyword} ((0 0, CIRCULARSTRING (0 0, 1 1, 2 0)))").contains(
-    " 1, point 2: a {keyword} needs 1 pair of parentheses around a keyword, but has 2."
-      + " Write it like {keyword} ("
-  )
-}
-
-test "an arc with a pair of parentheses too many is shown how to stay an arc" {
-  expect refusal_message("CURVEPOLYGON ((CIRCULARSTRING (0 0, 4 0, 0 0)))")
-    == "ring 1, point 1: a CURVEPOLYGON needs 1 pair of parentheses around a keyword, but has 2."
-      + " Write it like CURVEPOLYGON ((0 0, 9 0, 9 9, 0 0), CIRCULARSTRING (5 2, 7 2, 5 2))"
-      + " (line 1, column 16)"
-}
-
-test "a keyword in a bare polygon gets the count of the MULTISURFACE's open parentheses" {
-  expect refusal_message("MULTISURFACE (((CIRCULARSTRING (0 0, 4 0, 0 0))))")
-    == "part 1, ring 1, point 1: a MULTISURFACE needs 1 pair of parentheses around a keyword,"
-      + " but has 3. Write it like MULTISURFACE (((0 0, 4 0, 4 3, 0 0)),"
-      + " CURVEPOLYGON (CIRCULARSTRING (5 0, 7 0, 5 0))) (line 1, column 17)"
-  expect refusal_message("MULTISURFACE ((CIRCULARSTRING (0 0, 4 0, 0 0)))").starts_with(
-    "part 1, ring 1: a MULTISURFACE needs 1 pair of parentheses around a keyword, but has 2."
-  )
-}
-
-test "the innermost keyword is named, and only its own parentheses are counted" {
-  expect refusal_message(
-    "CURVEPOLYGON (COMPOUNDCURVE ((0 0, 2 0, CIRCULARSTRING (2 0, 1 1, 0 0))))"
-  )
-    == "ring 1, piece 1, point 3: a COMPOUNDCURVE needs 1 pair of parentheses around a keyword,"
-      + " but has 2. Write it like COMPOUNDCURVE ((0 0, 2 0), CIRCULARSTRING (2 0, 3 1, 4 0))"
-      + " (line 1, column 41)"
-}
-
-test "a caller can match on that keyword and that count" {
-  expect parse("GEOMETRYCOLLECTION (MULTISURFACE (((POINT (1 2)))))") fails Error {
-    problem: :wrong_keyword_depth(:multi_surface, 3),
-    ..,
-  }
 }
 
 // ## Repair
