@@ -126,7 +126,7 @@ In each of these, the text can't settle what was meant, so it's taken as it's wr
 ## What's proved
 The main claims are in [wkt.stet](wkt.stet) and [proved.stet](proved.stet). They all suppose enough
 memory and stack. A text is *well formed* if it follows the grammar in
-[src/syntax.stet](src/syntax.stet), its labels agree, and it nests at most 100 collections. Any
+[src/rules/grammar.stet](src/rules/grammar.stet), its labels agree, and it nests at most 100 collections. Any
 other is *malformed*, including one where a point has under 2 numbers, over 4, or the wrong count
 for its label.
 
@@ -158,7 +158,7 @@ that each keeps its exact value, is only tested. So "no coordinate changes" rest
   word that it quotes, and a report's is at most 210 besides its place. It's only tested that a quoted
   word is short, and that an error adds just its place and position to its problem.
 - **Writing.** `write` labels every keyword, unless the shape is XY, and `parse` reads that text
-  back as an equal shape. [src/spelling.stet](src/spelling.stet) defines the exact text.
+  back as an equal shape. [src/rules/written_text.stet](src/rules/written_text.stet) defines the exact text.
 - **Writing without labels.** `write_unlabeled` gives `write`'s text with the labels left out, and
   so the same numbers in the same order. The exception is an XYM shape with a point, which keeps all
   its labels. Either way, `parse` reads the text back as an equal geometry, so no measure becomes a

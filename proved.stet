@@ -1,12 +1,14 @@
 // What callers can rely on, from a text to its shape and back. These call the real functions.
 
-import ./src/harms { arcs_in, arcs_spelled, is_gapless }
-import ./src/meaning { is_unambiguous, nests_well, spells, valid_is_repairable }
+import ./src/lemmas/harms { arcs_in, arcs_spelled, is_gapless }
+import ./src/lemmas/reading { is_unambiguous, nests_well, spells, valid_is_repairable }
+import ./src/lemmas/reading_back {
+  dimensions_shown, has_kept_points, text_spells, unlabeled_text_spells,
+}
 import ./src/reader { read_draft }
-import ./src/reading_back { dimensions_shown, has_kept_points, text_spells, unlabeled_text_spells }
 import ./src/repairs { is_repairable, is_repaired, report_of, reports_due }
-import ./src/spelling { tree_for }
-import ./src/syntax { tree_of }
+import ./src/rules/grammar { tree_of }
+import ./src/rules/written_text { tree_for }
 import ./wkt { Dimensions, Geometry, Shape, parse, parse_repairing, write, write_unlabeled }
 
 // Every spelling of a valid shape is accepted, and is read as that shape.

@@ -7,15 +7,15 @@ must only panic explicitly
 import decimal
 
 import ./src/errors
-import ./src/faults
 import ./src/geometry
-import ./src/labels
-import ./src/meaning
+import ./src/lemmas/labels
+import ./src/lemmas/reading
 import ./src/points
 import ./src/reader
 import ./src/repairs
+import ./src/rules/first_fault
+import ./src/rules/written_text
 import ./src/shapes
-import ./src/spelling
 import ./src/writer
 
 pub type Shape = shapes.Shape
@@ -45,13 +45,15 @@ pub data Repaired { shape: Shape, repairs: List<Repair> }
 pub fn parse(text: Str) -> Shape fails Error {
   claim terminates
   claim never panics except ["deep recursion"]
-  claim if succeeds { meaning.spells(text, result.dimensions, result.geometry) }
+  claim if succeeds { reading.spells(text, result.dimensions, result.geometry) }
   claim if reader.read_draft(text) returns read {
     succeeds == shapes.is_valid(read.geometry, read.dimensions, 0)
       and if succeeds {
         result.geometry == read.geometry and result.dimensions == read.dimensions
       }
-      and if fails error { faults.is_first_in(read.geometry, read.dimensions, 0, error) }
+      and if fails error {
+        first_fault.is_first_in(read.geometry, read.dimensions, 0, error)
+      }
   } else {
     fails
   }
@@ -82,7 +84,7 @@ pub fn parse_repairing(text: Str) -> Repaired fails Error {
   claim if reader.read_draft(text) returns read and fails error {
     any closed: Geometry {
       repairs.is_repaired(read.geometry, closed, read.dimensions)
-        and faults.is_first_in(closed, read.dimensions, 0, error)
+        and first_fault.is_first_in(closed, read.dimensions, 0, error)
     }
   }
 
@@ -103,7 +105,7 @@ pub fn parse_repairing(text: Str) -> Repaired fails Error {
 pub fn write(shape: Shape) -> Text {
   claim terminates
   claim never panics except ["deep recursion", decimal.Unbounded.text]
-  claim result == spelling.text_of(spelling.tree_for(shape.geometry, shape.dimensions))
+  claim result == written_text.text_of(written_text.tree_for(shape.geometry, shape.dimensions))
 
   writer.write(shape.geometry, labeled_as: shape.dimensions)
 }
@@ -114,8 +116,8 @@ pub fn write_unlabeled(shape: Shape) -> Text {
   claim terminates
   claim never panics except ["deep recursion", decimal.Unbounded.text]
 
-  spec labeled = spelling.tree_for(shape.geometry, shape.dimensions)
-  claim result == spelling.text_of(
+  spec labeled = written_text.tree_for(shape.geometry, shape.dimensions)
+  claim result == written_text.text_of(
     if shape.dimensions == :xym and labels.holds_point(labeled) {
       labeled
     } else {

@@ -2,7 +2,7 @@
 
 import decimal { Unbounded }
 
-import ./spelling
+import ./rules/written_text
 
 // `Unbounded.read` silently clamps an exponent at 2^56, which would change a coordinate. Every
 // number that it clamps has more digits than this when it's written out in full.
@@ -82,7 +82,7 @@ pub fn Point.dimensions(self) -> Dimensions {
 
 Point is Shown {
   fn text(self) -> Text {
-    claim result == spelling.point_text(self)
+    claim result == written_text.point_text(self)
 
     var text = "{@x} {@y}"
     if @z is some(z) { text.add(" {z}") }

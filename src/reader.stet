@@ -2,13 +2,13 @@
 
 import ./errors { Error, Expected, Level }
 import ./geometry { Curve, Geometry, Kind, Piece, Polygon, Surface, max_nesting }
-import ./lexicon
-import ./meaning
+import ./lemmas/reading
 import ./points { Coordinate, Dimensions, Point, from_numbers }
-import ./syntax {
+import ./rules/grammar {
   Found, Header, Item, Items, Node, Numbers, header_at, items_at, labels_agree, labels_in, node_at,
   numbers_at, points_in,
 }
+import ./rules/next_token
 import ./tokens { Tokens }
 
 // What a text says, before it's been checked.
@@ -60,13 +60,13 @@ fn Scope.inner(self) -> Scope {
 pub fn read_draft(text: Str) -> Draft fails Error {
   claim terminates
   claim never panics except ["deep recursion"]
-  claim if syntax.tree_of(text) is some(tree)
-      and syntax.is_well_nested(tree, 0)
+  claim if grammar.tree_of(text) is some(tree)
+      and grammar.is_well_nested(tree, 0)
       and labels_agree(none, labels_in(tree)) {
     succeeds
   }
 
-  claim if succeeds { meaning.spells(text, result.dimensions, result.geometry) }
+  claim if succeeds { reading.spells(text, result.dimensions, result.geometry) }
 
   var reader = Reader { tokens: Tokens.new(text) }
   geometry = reader.geometry(none, 0)
@@ -147,7 +147,7 @@ fn Reader.header(edit self) -> (Kind, Dimensions?) fails Error {
 fn next_kind(tokens: Tokens) -> Kind? { split_keyword(tokens.peek_word()).map(((kind, _)) => kind) }
 
 fn split_keyword(word: Str) -> (Kind, Dimensions?)? {
-  claim result == lexicon.keyword_named(word)
+  claim result == next_token.keyword_named(word)
 
   upper = word.upper_ascii()
   for kind in Kind.all {
@@ -166,7 +166,7 @@ fn Reader.label(edit self) -> Dimensions? {
 }
 
 fn label_named(word: Str) -> Dimensions? {
-  claim result == lexicon.label_named(word)
+  claim result == next_token.label_named(word)
 
   if word.is_empty() { return none }
   Dimensions.all.first_where(dimensions => word.equals_no_case_ascii(dimensions.label))
@@ -337,7 +337,7 @@ fn Reader.point(edit self, scope: Scope) -> Point fails Error {
   while @tokens.peek() is some(next) and next is not ',' | ')' | '(' {
     decreases @tokens.remaining()
     invariant numbers_at(old @rest())
-      == if syntax.ends_numbers(@rest()) {
+      == if grammar.ends_numbers(@rest()) {
         some(Numbers { values: numbers, rest: @rest() })
       } else if numbers_at(@rest()) is some(others) {
         some(Numbers { values: numbers + others.values, rest: others.rest })

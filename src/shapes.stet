@@ -1,12 +1,12 @@
 // A geometry that's known to keep the rules. Every Shape comes from `Shape.new`.
 
 import ./errors { Error, Level }
-import ./faults
 import ./geometry {
   Curve, Geometry, Piece, Surface, max_nesting, meets, min_arc_points, min_line_points,
   min_ring_points, needs_closing,
 }
 import ./points { Dimensions, Point }
+import ./rules/first_fault
 
 // The dimensions are kept beside the geometry because an empty shape has them too.
 pub type Shape { pub readonly dimensions: Dimensions, pub readonly geometry: Geometry }
@@ -19,7 +19,7 @@ pub fn Shape.new(dimensions: Dimensions, take geometry: Geometry) -> Shape fails
     result.dimensions == dimensions and result.geometry == old geometry
   }
 
-  claim if fails error { faults.is_first_in(old geometry, dimensions, 0, error) }
+  claim if fails error { first_fault.is_first_in(old geometry, dimensions, 0, error) }
 
   check_geometry(geometry, dimensions, 0)
   Shape { dimensions, geometry }
@@ -36,7 +36,9 @@ pub fn is_only_unclosed(ring: Curve, dimensions: Dimensions) -> Bool {
 // `nesting` is the number of collections around this geometry.
 fn check_geometry(geometry: Geometry, dimensions: Dimensions, nesting: Size) fails Error {
   claim succeeds == is_valid(geometry, dimensions, nesting)
-  claim if fails error { faults.is_first_in(geometry, dimensions, nesting, error) }
+  claim if fails error {
+    first_fault.is_first_in(geometry, dimensions, nesting, error)
+  }
 
   match geometry {
     :point(point) => check_lone_point(point, dimensions)
@@ -59,7 +61,7 @@ fn check_geometry(geometry: Geometry, dimensions: Dimensions, nesting: Size) fai
 
 fn check_surface(surface: Surface, dimensions: Dimensions) fails Error {
   claim succeeds == is_surface(surface, dimensions)
-  claim if fails error { faults.is_in_surface(surface, dimensions, error) }
+  claim if fails error { first_fault.is_in_surface(surface, dimensions, error) }
 
   match surface {
     :polygon(rings) => check_polygon(rings, dimensions)
@@ -69,14 +71,14 @@ fn check_surface(surface: Surface, dimensions: Dimensions) fails Error {
 
 fn check_polygon(rings: [List<Point>], dimensions: Dimensions) fails Error {
   claim succeeds == is_polygon(rings, dimensions)
-  claim if fails error { faults.is_in_polygon(rings, dimensions, error) }
+  claim if fails error { first_fault.is_in_polygon(rings, dimensions, error) }
 
   check_each(rings, :ring, ring => check_ring(ring, dimensions))
 }
 
 fn check_ring(ring: [Point], dimensions: Dimensions) fails Error {
   claim succeeds == is_ring(ring, dimensions)
-  claim if fails error { faults.is_in_ring(ring, dimensions, error) }
+  claim if fails error { first_fault.is_in_ring(ring, dimensions, error) }
 
   check_points(ring, dimensions)
   if needs_closing(ring) { fail unclosed(ring[0], ring) }
@@ -85,14 +87,14 @@ fn check_ring(ring: [Point], dimensions: Dimensions) fails Error {
 
 fn check_curve_polygon(rings: [Curve], dimensions: Dimensions) fails Error {
   claim succeeds == is_curve_polygon(rings, dimensions)
-  claim if fails error { faults.is_in_curve_polygon(rings, dimensions, error) }
+  claim if fails error { first_fault.is_in_curve_polygon(rings, dimensions, error) }
 
   check_each(rings, :ring, ring => check_curve_ring(ring, dimensions))
 }
 
 fn check_curve_ring(ring: Curve, dimensions: Dimensions) fails Error {
   claim succeeds == is_curve_ring(ring, dimensions)
-  claim if fails error { faults.is_in_curve_ring(ring, dimensions, error) }
+  claim if fails error { first_fault.is_in_curve_ring(ring, dimensions, error) }
 
   match ring {
     :line_string(line) => check_ring(line, dimensions)
@@ -133,7 +135,7 @@ fn unclosed(start: Point, ending: [Point]) -> Error {
 
 fn check_curve(curve: Curve, dimensions: Dimensions) fails Error {
   claim succeeds == is_curve(curve, dimensions)
-  claim if fails error { faults.is_in_curve(curve, dimensions, error) }
+  claim if fails error { first_fault.is_in_curve(curve, dimensions, error) }
 
   match curve {
     :line_string(line) => check_line(line, dimensions)
@@ -144,7 +146,7 @@ fn check_curve(curve: Curve, dimensions: Dimensions) fails Error {
 
 fn check_pieces(pieces: [Piece], dimensions: Dimensions) fails Error {
   claim succeeds == is_compound(pieces, dimensions)
-  claim if fails error { faults.is_in_compound(pieces, dimensions, error) }
+  claim if fails error { first_fault.is_in_compound(pieces, dimensions, error) }
 
   for index, piece in pieces {
     invariant is_compound(pieces[..index], dimensions)
@@ -160,7 +162,7 @@ fn check_pieces(pieces: [Piece], dimensions: Dimensions) fails Error {
 
 fn check_piece(piece: Piece, dimensions: Dimensions) fails Error {
   claim succeeds == is_piece(piece, dimensions)
-  claim if fails error { faults.is_in_piece(piece, dimensions, error) }
+  claim if fails error { first_fault.is_in_piece(piece, dimensions, error) }
 
   match piece {
     :line_string([]) => fail Error { problem: :short_line(0) }
@@ -181,7 +183,7 @@ fn check_joint(before: [Point], after: [Point]) fails Error {
 
 fn check_line(line: [Point], dimensions: Dimensions) fails Error {
   claim succeeds == is_line(line, dimensions)
-  claim if fails error { faults.is_in_line(line, dimensions, error) }
+  claim if fails error { first_fault.is_in_line(line, dimensions, error) }
 
   check_points(line, dimensions)
   if 0 < line.size < min_line_points { fail Error { problem: :short_line(line.size) } }
@@ -189,7 +191,7 @@ fn check_line(line: [Point], dimensions: Dimensions) fails Error {
 
 fn check_arcs(arcs: [Point], dimensions: Dimensions) fails Error {
   claim succeeds == is_arcs(arcs, dimensions)
-  claim if fails error { faults.is_in_arcs(arcs, dimensions, error) }
+  claim if fails error { first_fault.is_in_arcs(arcs, dimensions, error) }
 
   if arcs.is_empty() { return }
   check_points(arcs, dimensions)
@@ -200,14 +202,14 @@ fn check_arcs(arcs: [Point], dimensions: Dimensions) fails Error {
 
 fn check_lone_point(lone: Point?, dimensions: Dimensions) fails Error {
   claim succeeds == is_lone_point(lone, dimensions)
-  claim if fails error { faults.is_in_lone_point(lone, dimensions, error) }
+  claim if fails error { first_fault.is_in_lone_point(lone, dimensions, error) }
 
   if lone is some(point) { check_points([point], dimensions) }
 }
 
 fn check_points(points: [Point], dimensions: Dimensions) fails Error {
   claim succeeds == all_have(points, dimensions)
-  claim if fails error { faults.is_odd_point(points, dimensions, error) }
+  claim if fails error { first_fault.is_odd_point(points, dimensions, error) }
 
   check_each(points, :point, point => {
     if point.dimensions() != dimensions {

@@ -4,8 +4,10 @@ import decimal { Unbounded }
 import scan
 
 import ./errors { Error, Expected, Problem }
-import ./lexicon { after_byte, after_word, next_byte, next_word, number_named, trimmed, word_size }
 import ./points { Coordinate, coordinate_in }
+import ./rules/next_token {
+  after_byte, after_word, next_byte, next_word, number_named, trimmed, word_size,
+}
 
 // Keywords and numbers share one set, so that 1-2 or 3x is refused whole and not read as two
 // things.

@@ -2,7 +2,7 @@
 
 import ./geometry { Curve, Geometry, Kind, Piece, Polygon, Surface }
 import ./points { Dimensions, Point }
-import ./spelling { Written, joined, text_of, tree_for }
+import ./rules/written_text { Written, joined, text_of, tree_for }
 
 // Every keyword is labeled for `dimensions`, so with `:xy` none is. Points are always written
 // whole.

@@ -1,19 +1,21 @@
 // Lemmas that the text of a shape, with or without its labels, spells that shape.
 
-import ./geometry { Curve, Geometry, Kind, Surface }
-import ./labels { holds_point, without_labels, xy_has_no_labels }
-import ./lexicon {
-  after_byte, after_word, is_empty_next, is_word_byte, keyword_named, label_named, next_byte,
-  next_word, number_named,
-}
-import ./meaning { spells }
-import ./points { Coordinate, Dimensions, Point }
-import ./shapes { is_curve, is_surface, is_valid }
-import ./spelling { Written, joined, label_text, number_text, point_text, text_of, tree_for }
-import ./syntax {
+import ../geometry { Curve, Geometry, Kind, Surface }
+import ../points { Coordinate, Dimensions, Point }
+import ../rules/grammar {
   Found, Header, Items, Node, Numbers, header_at, is_geometry, items_at, labels_in, node_at,
   numbers_at, points_in,
 }
+import ../rules/next_token {
+  after_byte, after_word, is_empty_next, is_word_byte, keyword_named, label_named, next_byte,
+  next_word, number_named,
+}
+import ../rules/written_text {
+  Written, joined, label_text, number_text, point_text, text_of, tree_for,
+}
+import ../shapes { is_curve, is_surface, is_valid }
+import ./labels { holds_point, without_labels, xy_has_no_labels }
+import ./reading { spells }
 
 // Whether `coordinate_in` reads this number back from what std's decimals print.
 pub spec fn is_kept(number: Coordinate) -> Bool { number_named(number_text(number)) == number }

@@ -3,12 +3,12 @@
 
 import type_parts { Optional }
 
-import ./geometry { Curve, Geometry, Kind, Piece, Surface }
-import ./lexicon {
+import ../geometry { Curve, Geometry, Kind, Piece, Surface }
+import ../points { Coordinate, Dimensions, Point, from_numbers }
+import ./next_token {
   after_byte, after_word, is_empty_next, keyword_named, label_named, next_byte, next_word,
   number_named,
 }
-import ./points { Coordinate, Dimensions, Point, from_numbers }
 
 pub spec type Node =
   | point(Point)

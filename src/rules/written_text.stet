@@ -2,9 +2,9 @@
 
 import type_parts { Optional }
 
-import ./geometry { Curve, Geometry, Piece, Surface }
-import ./points { Coordinate, Dimensions, Point }
-import ./syntax { Node }
+import ../geometry { Curve, Geometry, Piece, Surface }
+import ../points { Coordinate, Dimensions, Point }
+import ./grammar { Node }
 
 // Every keyword is labeled, unless the shape is XY.
 spec fn label_for(dimensions: Dimensions) -> Dimensions? {

@@ -1,11 +1,11 @@
 // What must never happen to a curve, for claims. These terms share nothing with the rules of a
 // shape or of a repair, so that a mistake in those would show up here.
 
-import ./geometry { Curve, Geometry, Piece, Surface }
-import ./points { Dimensions, Point }
-import ./repairs { is_repaired, is_repaired_curve, is_repaired_surface }
-import ./shapes { is_curve, is_surface, is_valid }
-import ./syntax { Item, Node, is_geometry, points_in }
+import ../geometry { Curve, Geometry, Piece, Surface }
+import ../points { Dimensions, Point }
+import ../repairs { is_repaired, is_repaired_curve, is_repaired_surface }
+import ../rules/grammar { Item, Node, is_geometry, points_in }
+import ../shapes { is_curve, is_surface, is_valid }
 
 // ## Gaps
 

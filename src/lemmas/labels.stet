@@ -1,9 +1,9 @@
 // What it means to leave out a text's labels, and when a text has a point, for claims.
 
-import ./geometry { Curve, Geometry, Surface, has_point }
-import ./points { Dimensions }
-import ./spelling { Written, tree_for }
-import ./syntax { Node }
+import ../geometry { Curve, Geometry, Surface, has_point }
+import ../points { Dimensions }
+import ../rules/grammar { Node }
+import ../rules/written_text { Written, tree_for }
 
 // The same tree, with no label on any keyword.
 pub spec fn without_labels(node: Node) -> Node {

@@ -1,7 +1,7 @@
 // What the next token of a text is, for claims.
 
-import ./geometry { Kind }
-import ./points { Coordinate, Dimensions, coordinate_in }
+import ../geometry { Kind }
+import ../points { Coordinate, Dimensions, coordinate_in }
 
 const blank = ascii_set(" \t\n\x0c\r")
 

@@ -1,12 +1,12 @@
 // Which shape a text means, for claims.
 
-import ./geometry { Geometry }
-import ./points { Dimensions }
-import ./repairs { is_repairable }
-import ./shapes { is_valid }
-import ./syntax {
+import ../geometry { Geometry }
+import ../points { Dimensions }
+import ../repairs { is_repairable }
+import ../rules/grammar {
   Node, dimensions_of, is_geometry, is_well_nested, labels_agree, labels_in, tree_of,
 }
+import ../shapes { is_valid }
 
 // Whether a text spells this geometry, valid or not, with these dimensions.
 pub spec fn spells(text: [u8], dimensions: Dimensions, geometry: Geometry) -> Bool {
