@@ -1,14 +1,16 @@
 // What callers can rely on, from a text to its shape and back. These call the real functions.
 
-import ./src/lemmas/harms { arcs_in, arcs_spelled, is_gapless }
-import ./src/lemmas/reading { is_unambiguous, nests_well, spells, valid_is_repairable }
-import ./src/lemmas/reading_back {
-  dimensions_shown, has_kept_points, text_spells, unlabeled_text_spells,
-}
+import ./src/lemmas/no_gaps
+import ./src/lemmas/reading { is_unambiguous, nests_well, valid_is_repairable }
+import ./src/lemmas/reading_back { text_spells, unlabeled_text_spells }
+import ./src/lemmas/same_arcs
 import ./src/reader { read_draft }
 import ./src/repairs { is_repairable, is_repaired, report_of, reports_due }
-import ./src/rules/grammar { tree_of }
-import ./src/rules/written_text { tree_for }
+import ./src/rules/arcs { arcs_in, arcs_spelled }
+import ./src/rules/gaps { is_gapless }
+import ./src/rules/grammar { spells, tree_of }
+import ./src/rules/printed_numbers { has_kept_points }
+import ./src/rules/written_text { dimensions_shown, tree_for }
 import ./wkt { Dimensions, Geometry, Shape, parse, parse_repairing, write, write_unlabeled }
 
 // Every spelling of a valid shape is accepted, and is read as that shape.
@@ -66,7 +68,7 @@ pub proof fn unlabeled_reads_back(shape: Shape) {
 pub proof fn has_no_gap(shape: Shape) {
   claim is_gapless(shape.geometry)
 
-  harms.valid_is_gapless(shape.geometry, shape.dimensions, 0)
+  no_gaps.valid_is_gapless(shape.geometry, shape.dimensions, 0)
 }
 
 // A shape has just the arcs of its text, point for point, even if it was repaired.
@@ -80,9 +82,9 @@ pub proof fn reading_keeps_arcs(text: Str) {
   }
 
   if tree_of(text) is some(tree) and read_draft(text) returns draft {
-    harms.tree_has_arcs(tree, draft.geometry)
+    same_arcs.tree_has_arcs(tree, draft.geometry)
     if parse_repairing(text) returns repaired {
-      harms.repair_keeps_arcs(draft.geometry, repaired.shape.geometry, draft.dimensions)
+      same_arcs.repair_keeps_arcs(draft.geometry, repaired.shape.geometry, draft.dimensions)
     }
   }
 }

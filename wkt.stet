@@ -9,11 +9,11 @@ import decimal
 import ./src/errors
 import ./src/geometry
 import ./src/lemmas/labels
-import ./src/lemmas/reading
 import ./src/points
 import ./src/reader
 import ./src/repairs
 import ./src/rules/first_fault
+import ./src/rules/grammar
 import ./src/rules/written_text
 import ./src/shapes
 import ./src/writer
@@ -45,7 +45,7 @@ pub data Repaired { shape: Shape, repairs: List<Repair> }
 pub fn parse(text: Str) -> Shape fails Error {
   claim terminates
   claim never panics except ["deep recursion"]
-  claim if succeeds { reading.spells(text, result.dimensions, result.geometry) }
+  claim if succeeds { grammar.spells(text, result.dimensions, result.geometry) }
   claim if reader.read_draft(text) returns read {
     succeeds == shapes.is_valid(read.geometry, read.dimensions, 0)
       and if succeeds {
@@ -118,10 +118,10 @@ pub fn write_unlabeled(shape: Shape) -> Text {
 
   spec labeled = written_text.tree_for(shape.geometry, shape.dimensions)
   claim result == written_text.text_of(
-    if shape.dimensions == :xym and labels.holds_point(labeled) {
+    if shape.dimensions == :xym and written_text.holds_point(labeled) {
       labeled
     } else {
-      labels.without_labels(labeled)
+      written_text.without_labels(labeled)
     }
   )
 

@@ -2,7 +2,6 @@
 
 import ./errors { Error, Expected, Level }
 import ./geometry { Curve, Geometry, Kind, Piece, Polygon, Surface, max_nesting }
-import ./lemmas/reading
 import ./points { Coordinate, Dimensions, Point, from_numbers }
 import ./rules/grammar {
   Found, Header, Item, Items, Node, Numbers, header_at, items_at, labels_agree, labels_in, node_at,
@@ -66,7 +65,7 @@ pub fn read_draft(text: Str) -> Draft fails Error {
     succeeds
   }
 
-  claim if succeeds { reading.spells(text, result.dimensions, result.geometry) }
+  claim if succeeds { grammar.spells(text, result.dimensions, result.geometry) }
 
   var reader = Reader { tokens: Tokens.new(text) }
   geometry = reader.geometry(none, 0)

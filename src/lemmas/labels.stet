@@ -1,18 +1,8 @@
-// What it means to leave out a text's labels, and when a text has a point, for claims.
+// Proves that `write_unlabeled` leaves out the labels just when it should, and nothing else.
 
 import ../geometry { Curve, Geometry, Surface, has_point }
 import ../points { Dimensions }
-import ../rules/grammar { Node }
-import ../rules/written_text { Written, tree_for }
-
-// The same tree, with no label on any keyword.
-pub spec fn without_labels(node: Node) -> Node {
-  match node {
-    :point(_) => node
-    :list(items) => :list(items.map(item => without_labels(item)))
-    :shape(kind, _, body) => :shape(kind, none, without_labels(body))
-  }
-}
+import ../rules/written_text { Written, holds_point, tree_for, without_labels }
 
 // Labeling a geometry as XY leaves out its labels, and changes nothing else.
 pub proof fn xy_has_no_labels(geometry: Geometry, dimensions: Dimensions) {
@@ -47,16 +37,6 @@ proof fn curves_have_no_labels(curves: List<Curve>, dimensions: Dimensions) {
   claim List<Curve>.tree(curves, :xy) == without_labels(List<Curve>.tree(curves, dimensions))
 
   prove every curve in curves { curve.tree(:xy) == without_labels(curve.tree(dimensions)) }
-}
-
-// ## Finding a point
-
-pub spec fn holds_point(node: Node) -> Bool {
-  match node {
-    :point(_) => true
-    :list(items) => items.any(item => holds_point(item))
-    :shape(_, _, body) => holds_point(body)
-  }
 }
 
 pub proof fn has_point_finds_any(geometry: Geometry, dimensions: Dimensions) {

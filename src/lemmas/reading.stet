@@ -1,20 +1,10 @@
-// Which shape a text means, for claims.
+// Proves that a text means at most one geometry, and that the reader doesn't refuse a good one.
 
 import ../geometry { Geometry }
 import ../points { Dimensions }
 import ../repairs { is_repairable }
-import ../rules/grammar {
-  Node, dimensions_of, is_geometry, is_well_nested, labels_agree, labels_in, tree_of,
-}
+import ../rules/grammar { Node, is_geometry, is_well_nested }
 import ../shapes { is_valid }
-
-// Whether a text spells this geometry, valid or not, with these dimensions.
-pub spec fn spells(text: [u8], dimensions: Dimensions, geometry: Geometry) -> Bool {
-  tree_of(text) is some(tree)
-    and is_geometry(tree, geometry)
-    and labels_agree(none, labels_in(tree))
-    and dimensions == dimensions_of(tree)
-}
 
 // A tree describes at most one geometry.
 pub proof fn is_unambiguous(node: Node, a: Geometry, b: Geometry) {

@@ -1,34 +1,22 @@
-// Lemmas that the text of a shape, with or without its labels, spells that shape.
+// Proves that the text of a shape, with or without its labels, spells that shape.
 
 import ../geometry { Curve, Geometry, Kind, Surface }
 import ../points { Coordinate, Dimensions, Point }
 import ../rules/grammar {
   Found, Header, Items, Node, Numbers, header_at, is_geometry, items_at, labels_in, node_at,
-  numbers_at, points_in,
+  numbers_at, points_in, spells,
 }
 import ../rules/next_token {
   after_byte, after_word, is_empty_next, is_word_byte, keyword_named, label_named, next_byte,
-  next_word, number_named,
+  next_word,
 }
+import ../rules/printed_numbers { has_kept_numbers, has_kept_points, is_kept, listed }
 import ../rules/written_text {
-  Written, joined, label_text, number_text, point_text, text_of, tree_for,
+  Written, dimensions_shown, holds_point, joined, label_text, number_text, point_text, text_of,
+  tree_for, without_labels,
 }
 import ../shapes { is_curve, is_surface, is_valid }
-import ./labels { holds_point, without_labels, xy_has_no_labels }
-import ./reading { spells }
-
-// Whether `coordinate_in` reads this number back from what std's decimals print.
-pub spec fn is_kept(number: Coordinate) -> Bool { number_named(number_text(number)) == number }
-
-pub spec fn has_kept_numbers(point: Point) -> Bool {
-  is_kept(point.x)
-    and is_kept(point.y)
-    and every number in listed(point.z) + listed(point.m) { is_kept(number) }
-}
-
-pub spec fn has_kept_points(node: Node) -> Bool {
-  every point in points_in(node) { has_kept_numbers(point) }
-}
+import ./labels { xy_has_no_labels }
 
 pub proof fn text_spells(geometry: Geometry, dimensions: Dimensions) {
   spec tree = tree_for(geometry, dimensions)
@@ -42,11 +30,6 @@ pub proof fn text_spells(geometry: Geometry, dimensions: Dimensions) {
   is_uniformly_writable(tree, dimensions, none)
   uniform_dimensions(tree, dimensions)
   node_reads_back(tree, none, [])
-}
-
-// Without labels, only the points can show a shape's dimensions.
-pub spec fn dimensions_shown(geometry: Geometry, dimensions: Dimensions) -> Dimensions {
-  if holds_point(tree_for(geometry, dimensions)) { dimensions } else { :xy }
 }
 
 pub proof fn unlabeled_text_spells(geometry: Geometry, dimensions: Dimensions) {
@@ -344,10 +327,6 @@ proof fn point_reads_back(point: Point, label: Dimensions?, rest: [u8]) {
   numbers = [point.x, point.y] + listed(point.z) + listed(point.m)
   prove point_text(point) == numbers_text(numbers) by { cases point.dimensions() }
   numbers_read_back(numbers, rest)
-}
-
-spec fn listed(number: Coordinate?) -> List<Coordinate> {
-  if number is some(present) { [present] } else { [] }
 }
 
 spec fn numbers_text(numbers: [Coordinate]) -> [u8] {

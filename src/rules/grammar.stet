@@ -274,3 +274,13 @@ pub spec fn points_in(node: Node) -> List<Point> {
 pub spec fn labels_agree(earlier: Dimensions?, labels: [Dimensions]) -> Bool {
   every label in labels { label == (earlier else labels[0]) }
 }
+
+// ## Which shape a text means
+
+// Whether a text spells this geometry, valid or not, with these dimensions.
+pub spec fn spells(text: [u8], dimensions: Dimensions, geometry: Geometry) -> Bool {
+  tree_of(text) is some(tree)
+    and is_geometry(tree, geometry)
+    and labels_agree(none, labels_in(tree))
+    and dimensions == dimensions_of(tree)
+}

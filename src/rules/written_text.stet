@@ -129,3 +129,27 @@ pub spec fn number_text(number: Coordinate) -> [u8] {
 
   "{number}"
 }
+
+// ## Without labels
+
+// The same tree, with no label on any keyword.
+pub spec fn without_labels(node: Node) -> Node {
+  match node {
+    :point(_) => node
+    :list(items) => :list(items.map(item => without_labels(item)))
+    :shape(kind, _, body) => :shape(kind, none, without_labels(body))
+  }
+}
+
+pub spec fn holds_point(node: Node) -> Bool {
+  match node {
+    :point(_) => true
+    :list(items) => items.any(item => holds_point(item))
+    :shape(_, _, body) => holds_point(body)
+  }
+}
+
+// Without labels, only the points can show a shape's dimensions.
+pub spec fn dimensions_shown(geometry: Geometry, dimensions: Dimensions) -> Dimensions {
+  if holds_point(tree_for(geometry, dimensions)) { dimensions } else { :xy }
+}

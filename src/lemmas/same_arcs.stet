@@ -1,95 +1,10 @@
-// What must never happen to a curve, for claims. These terms share nothing with the rules of a
-// shape or of a repair, so that a mistake in those would show up here.
+// Proves that reading and repair leave a shape with just the arcs of its text.
 
 import ../geometry { Curve, Geometry, Piece, Surface }
 import ../points { Dimensions, Point }
 import ../repairs { is_repaired, is_repaired_curve, is_repaired_surface }
+import ../rules/arcs { arcs_in, arcs_spelled, curve_arcs, piece_arcs, surface_arcs }
 import ../rules/grammar { Item, Node, is_geometry, points_in }
-import ../shapes { is_curve, is_surface, is_valid }
-
-// ## Gaps
-
-pub spec fn is_gapless(geometry: Geometry) -> Bool {
-  match geometry {
-    :compound_curve(pieces) => are_connected(pieces)
-    :curve_polygon(curves) | :multi_curve(curves) => are_gapless(curves)
-    :multi_surface(parts) => every part in parts {
-      if part is :curve_polygon(rings) { are_gapless(rings) }
-    }
-    :collection(members) => every member in members { is_gapless(member) }
-    :point(_) | :line_string(_) | :polygon(_) | :circular_string(_) => true
-    :multi_point(_) | :multi_line_string(_) | :multi_polygon(_) => true
-  }
-}
-
-spec fn are_gapless(curves: [Curve]) -> Bool {
-  every curve in curves {
-    if curve is :compound_curve(pieces) { are_connected(pieces) }
-  }
-}
-
-spec fn are_connected(pieces: [Piece]) -> Bool {
-  every index in 1..pieces.size {
-    pieces[index - 1] is :line_string([.., end]) | :circular_string([.., end])
-      and pieces[index] is :line_string([start, ..]) | :circular_string([start, ..])
-      and (start.x, start.y, start.z) == (end.x, end.y, end.z)
-  }
-}
-
-pub proof fn valid_is_gapless(geometry: Geometry, dimensions: Dimensions, nesting: Int) {
-  require is_valid(geometry, dimensions, nesting)
-  claim is_gapless(geometry)
-
-  if geometry is :collection(members) {
-    prove every member in members { is_gapless(member) } by {
-      valid_is_gapless(member, dimensions, nesting + 1)
-    }
-  }
-}
-
-// ## Arcs
-
-// The points of each CIRCULARSTRING in a text's tree, in order.
-pub spec fn arcs_spelled(node: Node) -> List<List<Point>> {
-  match node {
-    :point(_) => []
-    :list(items) => items.flat_map(item => arcs_spelled(item))
-    :shape(:circular_string, _, body) => [points_in(body)]
-    :shape(_, _, body) => arcs_spelled(body)
-  }
-}
-
-// The same, in a geometry.
-pub spec fn arcs_in(geometry: Geometry) -> List<List<Point>> {
-  match geometry {
-    :circular_string(arcs) => [arcs]
-    :compound_curve(pieces) => pieces.flat_map(piece => piece_arcs(piece))
-    :curve_polygon(curves) | :multi_curve(curves) => curves.flat_map(curve => curve_arcs(curve))
-    :multi_surface(parts) => parts.flat_map(part => surface_arcs(part))
-    :collection(members) => members.flat_map(member => arcs_in(member))
-    :point(_) | :line_string(_) | :polygon(_) => []
-    :multi_point(_) | :multi_line_string(_) | :multi_polygon(_) => []
-  }
-}
-
-spec fn surface_arcs(surface: Surface) -> List<List<Point>> {
-  match surface {
-    :polygon(_) => []
-    :curve_polygon(rings) => rings.flat_map(curve => curve_arcs(curve))
-  }
-}
-
-spec fn curve_arcs(curve: Curve) -> List<List<Point>> {
-  match curve {
-    :line_string(_) => []
-    :circular_string(arcs) => [arcs]
-    :compound_curve(pieces) => pieces.flat_map(piece => piece_arcs(piece))
-  }
-}
-
-spec fn piece_arcs(piece: Piece) -> List<List<Point>> {
-  if piece is :circular_string(arcs) { [arcs] } else { [] }
-}
 
 pub proof fn repair_keeps_arcs(before: Geometry, after: Geometry, dimensions: Dimensions) {
   require is_repaired(before, after, dimensions)
