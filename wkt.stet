@@ -14,6 +14,7 @@ import ./src/reader
 import ./src/repairs
 import ./src/rules/first_fault
 import ./src/rules/grammar
+import ./src/rules/valid_shapes
 import ./src/rules/written_text
 import ./src/shapes
 import ./src/writer
@@ -47,7 +48,7 @@ pub fn parse(text: Str) -> Shape fails Error {
   claim never panics except ["deep recursion"]
   claim if succeeds { grammar.spells(text, result.dimensions, result.geometry) }
   claim if reader.read_draft(text) returns read {
-    succeeds == shapes.is_valid(read.geometry, read.dimensions, 0)
+    succeeds == valid_shapes.is_valid(read.geometry, read.dimensions, 0)
       and if succeeds {
         result.geometry == read.geometry and result.dimensions == read.dimensions
       }

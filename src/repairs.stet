@@ -3,10 +3,10 @@
 import ./errors { Level, Place }
 import ./geometry { Curve, Geometry, Piece, Polygon, Ring, Surface, needs_closing }
 import ./points { Dimensions, Point }
-import ./shapes {
-  all_have, is_curve_ring, is_only_unclosed, is_open_curve, is_ring, is_same_spot, is_valid,
-  points_of,
+import ./rules/valid_shapes {
+  all_have, is_curve_ring, is_open_curve, is_ring, is_same_spot, is_valid, points_of,
 }
+import ./shapes { is_only_unclosed }
 
 // A point that was added to the end of a ring, and its place in the repaired shape.
 pub data Repair { place: Place, added: Point }

@@ -3,7 +3,7 @@
 import ../geometry { Geometry }
 import ../points { Dimensions }
 import ../rules/gaps { is_gapless }
-import ../shapes { is_valid }
+import ../rules/valid_shapes { is_valid }
 
 pub proof fn valid_is_gapless(geometry: Geometry, dimensions: Dimensions, nesting: Int) {
   require is_valid(geometry, dimensions, nesting)

@@ -4,7 +4,7 @@ import ../geometry { Geometry }
 import ../points { Dimensions }
 import ../repairs { is_repairable }
 import ../rules/grammar { Node, is_geometry, is_well_nested }
-import ../shapes { is_valid }
+import ../rules/valid_shapes { is_valid }
 
 // A tree describes at most one geometry.
 pub proof fn is_unambiguous(node: Node, a: Geometry, b: Geometry) {

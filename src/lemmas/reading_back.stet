@@ -11,11 +11,11 @@ import ../rules/next_token {
   next_word,
 }
 import ../rules/printed_numbers { has_kept_numbers, has_kept_points, is_kept, listed }
+import ../rules/valid_shapes { is_curve, is_surface, is_valid }
 import ../rules/written_text {
   Written, dimensions_shown, holds_point, joined, label_text, number_text, point_text, text_of,
   tree_for, without_labels,
 }
-import ../shapes { is_curve, is_surface, is_valid }
 import ./labels { xy_has_no_labels }
 
 pub proof fn text_spells(geometry: Geometry, dimensions: Dimensions) {

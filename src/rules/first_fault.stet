@@ -4,7 +4,7 @@
 import ../errors { Error, Place }
 import ../geometry { Curve, Geometry, Piece, Ring, Surface }
 import ../points { Dimensions, Point }
-import ../shapes {
+import ./valid_shapes {
   all_have, has_arc, is_arcs, is_compound, is_curve, is_curve_ring, is_line, is_lone_point, is_loop,
   is_piece, is_polygon, is_ring, is_same_spot, is_surface, is_valid, point_count, points_of,
 }
