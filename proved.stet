@@ -9,7 +9,7 @@ import ./src/repairs { is_repairable, is_repaired, report_of, reports_due }
 import ./src/rules/arcs { arcs_in, arcs_spelled }
 import ./src/rules/gaps { is_gapless }
 import ./src/rules/grammar { spells, tree_of }
-import ./src/rules/printed_numbers { has_kept_points }
+import ./src/rules/printed_numbers { points_survive_printing }
 import ./src/rules/written_text { dimensions_shown, tree_for }
 import ./wkt { Dimensions, Geometry, Shape, parse, parse_repairing, write, write_unlabeled }
 
@@ -36,7 +36,7 @@ pub proof fn parse_repairing_accepts(text: Str, dimensions: Dimensions, geometry
 // Writing a shape and reading it back gives the same shape. That `coordinate_in` reads back each
 // of its numbers is only tested.
 pub proof fn reads_back(shape: Shape) {
-  require has_kept_points(tree_for(shape.geometry, shape.dimensions))
+  require points_survive_printing(tree_for(shape.geometry, shape.dimensions))
   claim parse(write(shape)) == shape
 
   text_spells(shape.geometry, shape.dimensions)
@@ -48,7 +48,7 @@ pub proof fn reads_back(shape: Shape) {
 pub proof fn unlabeled_reads_back(shape: Shape) {
   spec shown = dimensions_shown(shape.geometry, shape.dimensions)
 
-  require has_kept_points(tree_for(shape.geometry, shape.dimensions))
+  require points_survive_printing(tree_for(shape.geometry, shape.dimensions))
 
   claim parse(write_unlabeled(shape)) returns read
     and read.geometry == shape.geometry

@@ -53,7 +53,7 @@ pub fn parse(text: Str) -> Shape fails Error {
         result.geometry == read.geometry and result.dimensions == read.dimensions
       }
       and if fails error {
-        first_fault.is_first_in(read.geometry, read.dimensions, 0, error)
+        first_fault.is_geometry_fault(read.geometry, read.dimensions, 0, error)
       }
   } else {
     fails
@@ -85,7 +85,7 @@ pub fn parse_repairing(text: Str) -> Repaired fails Error {
   claim if reader.read_draft(text) returns read and fails error {
     any closed: Geometry {
       repairs.is_repaired(read.geometry, closed, read.dimensions)
-        and first_fault.is_first_in(closed, read.dimensions, 0, error)
+        and first_fault.is_geometry_fault(closed, read.dimensions, 0, error)
     }
   }
 

@@ -23,7 +23,9 @@ pub fn Shape.new(dimensions: Dimensions, take geometry: Geometry) -> Shape fails
     result.dimensions == dimensions and result.geometry == old geometry
   }
 
-  claim if fails error { first_fault.is_first_in(old geometry, dimensions, 0, error) }
+  claim if fails error {
+    first_fault.is_geometry_fault(old geometry, dimensions, 0, error)
+  }
 
   check_geometry(geometry, dimensions, 0)
   Shape { dimensions, geometry }
@@ -41,7 +43,7 @@ pub fn is_only_unclosed(ring: Curve, dimensions: Dimensions) -> Bool {
 fn check_geometry(geometry: Geometry, dimensions: Dimensions, nesting: Size) fails Error {
   claim succeeds == is_valid(geometry, dimensions, nesting)
   claim if fails error {
-    first_fault.is_first_in(geometry, dimensions, nesting, error)
+    first_fault.is_geometry_fault(geometry, dimensions, nesting, error)
   }
 
   match geometry {
@@ -65,7 +67,7 @@ fn check_geometry(geometry: Geometry, dimensions: Dimensions, nesting: Size) fai
 
 fn check_surface(surface: Surface, dimensions: Dimensions) fails Error {
   claim succeeds == is_surface(surface, dimensions)
-  claim if fails error { first_fault.is_in_surface(surface, dimensions, error) }
+  claim if fails error { first_fault.is_surface_fault(surface, dimensions, error) }
 
   match surface {
     :polygon(rings) => check_polygon(rings, dimensions)
@@ -75,14 +77,14 @@ fn check_surface(surface: Surface, dimensions: Dimensions) fails Error {
 
 fn check_polygon(rings: [List<Point>], dimensions: Dimensions) fails Error {
   claim succeeds == is_polygon(rings, dimensions)
-  claim if fails error { first_fault.is_in_polygon(rings, dimensions, error) }
+  claim if fails error { first_fault.is_polygon_fault(rings, dimensions, error) }
 
   check_each(rings, :ring, ring => check_ring(ring, dimensions))
 }
 
 fn check_ring(ring: [Point], dimensions: Dimensions) fails Error {
   claim succeeds == is_ring(ring, dimensions)
-  claim if fails error { first_fault.is_in_ring(ring, dimensions, error) }
+  claim if fails error { first_fault.is_ring_fault(ring, dimensions, error) }
 
   check_points(ring, dimensions)
   if needs_closing(ring) { fail unclosed(ring[0], ring) }
@@ -91,14 +93,14 @@ fn check_ring(ring: [Point], dimensions: Dimensions) fails Error {
 
 fn check_curve_polygon(rings: [Curve], dimensions: Dimensions) fails Error {
   claim succeeds == is_curve_polygon(rings, dimensions)
-  claim if fails error { first_fault.is_in_curve_polygon(rings, dimensions, error) }
+  claim if fails error { first_fault.is_curve_polygon_fault(rings, dimensions, error) }
 
   check_each(rings, :ring, ring => check_curve_ring(ring, dimensions))
 }
 
 fn check_curve_ring(ring: Curve, dimensions: Dimensions) fails Error {
   claim succeeds == is_curve_ring(ring, dimensions)
-  claim if fails error { first_fault.is_in_curve_ring(ring, dimensions, error) }
+  claim if fails error { first_fault.is_curve_ring_fault(ring, dimensions, error) }
 
   match ring {
     :line_string(line) => check_ring(line, dimensions)
@@ -139,7 +141,7 @@ fn unclosed(start: Point, ending: [Point]) -> Error {
 
 fn check_curve(curve: Curve, dimensions: Dimensions) fails Error {
   claim succeeds == is_curve(curve, dimensions)
-  claim if fails error { first_fault.is_in_curve(curve, dimensions, error) }
+  claim if fails error { first_fault.is_curve_fault(curve, dimensions, error) }
 
   match curve {
     :line_string(line) => check_line(line, dimensions)
@@ -150,7 +152,7 @@ fn check_curve(curve: Curve, dimensions: Dimensions) fails Error {
 
 fn check_pieces(pieces: [Piece], dimensions: Dimensions) fails Error {
   claim succeeds == is_compound(pieces, dimensions)
-  claim if fails error { first_fault.is_in_compound(pieces, dimensions, error) }
+  claim if fails error { first_fault.is_compound_fault(pieces, dimensions, error) }
 
   for index, piece in pieces {
     invariant is_compound(pieces[..index], dimensions)
@@ -166,7 +168,7 @@ fn check_pieces(pieces: [Piece], dimensions: Dimensions) fails Error {
 
 fn check_piece(piece: Piece, dimensions: Dimensions) fails Error {
   claim succeeds == is_piece(piece, dimensions)
-  claim if fails error { first_fault.is_in_piece(piece, dimensions, error) }
+  claim if fails error { first_fault.is_piece_fault(piece, dimensions, error) }
 
   match piece {
     :line_string([]) => fail Error { problem: :short_line(0) }
@@ -187,7 +189,7 @@ fn check_joint(before: [Point], after: [Point]) fails Error {
 
 fn check_line(line: [Point], dimensions: Dimensions) fails Error {
   claim succeeds == is_line(line, dimensions)
-  claim if fails error { first_fault.is_in_line(line, dimensions, error) }
+  claim if fails error { first_fault.is_line_fault(line, dimensions, error) }
 
   check_points(line, dimensions)
   if 0 < line.size < min_line_points { fail Error { problem: :short_line(line.size) } }
@@ -195,7 +197,7 @@ fn check_line(line: [Point], dimensions: Dimensions) fails Error {
 
 fn check_arcs(arcs: [Point], dimensions: Dimensions) fails Error {
   claim succeeds == is_arcs(arcs, dimensions)
-  claim if fails error { first_fault.is_in_arcs(arcs, dimensions, error) }
+  claim if fails error { first_fault.is_arcs_fault(arcs, dimensions, error) }
 
   if arcs.is_empty() { return }
   check_points(arcs, dimensions)
@@ -206,14 +208,14 @@ fn check_arcs(arcs: [Point], dimensions: Dimensions) fails Error {
 
 fn check_lone_point(lone: Point?, dimensions: Dimensions) fails Error {
   claim succeeds == is_lone_point(lone, dimensions)
-  claim if fails error { first_fault.is_in_lone_point(lone, dimensions, error) }
+  claim if fails error { first_fault.is_lone_point_fault(lone, dimensions, error) }
 
   if lone is some(point) { check_points([point], dimensions) }
 }
 
 fn check_points(points: [Point], dimensions: Dimensions) fails Error {
   claim succeeds == all_have(points, dimensions)
-  claim if fails error { first_fault.is_odd_point(points, dimensions, error) }
+  claim if fails error { first_fault.is_dimensions_fault(points, dimensions, error) }
 
   check_each(points, :point, point => {
     if point.dimensions() != dimensions {

@@ -10,7 +10,9 @@ import ../rules/next_token {
   after_byte, after_word, is_empty_next, is_word_byte, keyword_named, label_named, next_byte,
   next_word,
 }
-import ../rules/printed_numbers { has_kept_numbers, has_kept_points, is_kept, listed }
+import ../rules/printed_numbers {
+  listed, point_survives_printing, points_survive_printing, survives_printing,
+}
 import ../rules/valid_shapes { is_curve, is_surface, is_valid }
 import ../rules/written_text {
   Written, dimensions_shown, holds_point, joined, label_text, number_text, point_text, text_of,
@@ -21,7 +23,7 @@ import ./labels { xy_has_no_labels }
 pub proof fn text_spells(geometry: Geometry, dimensions: Dimensions) {
   spec tree = tree_for(geometry, dimensions)
 
-  require is_valid(geometry, dimensions, 0), has_kept_points(tree)
+  require is_valid(geometry, dimensions, 0), points_survive_printing(tree)
 
   claim spells(text_of(tree), dimensions, geometry)
 
@@ -36,7 +38,7 @@ pub proof fn unlabeled_text_spells(geometry: Geometry, dimensions: Dimensions) {
   spec tree = tree_for(geometry, dimensions)
   spec shown = dimensions_shown(geometry, dimensions)
 
-  require is_valid(geometry, dimensions, 0), has_kept_points(tree), shown != :xym
+  require is_valid(geometry, dimensions, 0), points_survive_printing(tree), shown != :xym
 
   claim spells(text_of(without_labels(tree)), shown, geometry)
   claim is_valid(geometry, shown, 0)
@@ -125,7 +127,7 @@ proof fn uniform_dimensions(node: Node, dimensions: Dimensions) {
 }
 
 proof fn is_uniformly_writable(node: Node, dimensions: Dimensions, label: Dimensions?) {
-  require is_uniform(node, dimensions), has_kept_points(node)
+  require is_uniform(node, dimensions), points_survive_printing(node)
   require (label else :xy) == dimensions or (node is :shape(_, _, _) and label is none)
   claim is_writable(node, label)
 
@@ -157,7 +159,7 @@ proof fn only_points_are_left(node: Node) {
 }
 
 proof fn is_writable_unlabeled(node: Node, dimensions: Dimensions) {
-  require is_uniform(node, dimensions), has_kept_points(node)
+  require is_uniform(node, dimensions), points_survive_printing(node)
   require dimensions != :xym or not holds_point(node)
   claim is_writable(without_labels(node), none)
 
@@ -213,14 +215,14 @@ proof fn pointless_surface_is_empty(surface: Surface, dimensions: Dimensions) {
 // Whether a tree's text would be read rightly under a label.
 spec fn is_writable(node: Node, label: Dimensions?) -> Bool {
   match node {
-    :point(point) => has_kept_numbers(point) and is_clear(point, label)
+    :point(point) => point_survives_printing(point) and keeps_dimensions_under(point, label)
     :list(items) => every item in items { is_writable(item, label) }
     :shape(_, own, body) => own != :xy and body is :list(_) and is_writable(body, own else label)
   }
 }
 
 // Whether a point's numbers would keep their meanings under a label, or under none.
-spec fn is_clear(point: Point, label: Dimensions?) -> Bool {
+spec fn keeps_dimensions_under(point: Point, label: Dimensions?) -> Bool {
   if label is some(declared) { point.dimensions() == declared } else { point.dimensions() != :xym }
 }
 
@@ -321,7 +323,7 @@ proof fn keyword_is_word(kind: Kind) {
 // ## Points
 
 proof fn point_reads_back(point: Point, label: Dimensions?, rest: [u8]) {
-  require has_kept_numbers(point), is_clear(point, label), ends_item(rest)
+  require point_survives_printing(point), keeps_dimensions_under(point, label), ends_item(rest)
   claim node_at(point_text(point) + rest, label) == Found { node: :point(point), rest }
 
   numbers = [point.x, point.y] + listed(point.z) + listed(point.m)
@@ -339,7 +341,7 @@ spec fn numbers_text(numbers: [Coordinate]) -> [u8] {
 }
 
 proof fn numbers_read_back(numbers: [Coordinate], rest: [u8]) {
-  require numbers.size > 0, every number in numbers { is_kept(number) }, ends_item(rest)
+  require numbers.size > 0, every number in numbers { survives_printing(number) }, ends_item(rest)
   claim numbers_at(numbers_text(numbers) + rest) == Numbers { values: numbers, rest }
 
   if numbers.size == 1 {

@@ -1,5 +1,5 @@
-// What a text says, for claims. Any text is first taken as a tree of keywords, lists and points,
-// whatever its kind. The rules after that say which trees are geometries.
+// What a text says. Any text is first taken as a tree of keywords, lists and points, whatever its
+// kind. The rules after that say which trees are geometries.
 
 import type_parts { Optional }
 

@@ -1,4 +1,4 @@
-// What the next token of a text is, for claims.
+// What the next token of a text is. `Tokens` is proved to agree with this.
 
 import ../geometry { Kind }
 import ../points { Coordinate, Dimensions, coordinate_in }

@@ -6,16 +6,18 @@ import ./next_token { number_named }
 import ./written_text { number_text }
 
 // Whether `coordinate_in` reads this number back from what std's decimals print.
-pub spec fn is_kept(number: Coordinate) -> Bool { number_named(number_text(number)) == number }
-
-pub spec fn has_kept_numbers(point: Point) -> Bool {
-  is_kept(point.x)
-    and is_kept(point.y)
-    and every number in listed(point.z) + listed(point.m) { is_kept(number) }
+pub spec fn survives_printing(number: Coordinate) -> Bool {
+  number_named(number_text(number)) == number
 }
 
-pub spec fn has_kept_points(node: Node) -> Bool {
-  every point in points_in(node) { has_kept_numbers(point) }
+pub spec fn point_survives_printing(point: Point) -> Bool {
+  survives_printing(point.x)
+    and survives_printing(point.y)
+    and every number in listed(point.z) + listed(point.m) { survives_printing(number) }
+}
+
+pub spec fn points_survive_printing(node: Node) -> Bool {
+  every point in points_in(node) { point_survives_printing(point) }
 }
 
 pub spec fn listed(number: Coordinate?) -> List<Coordinate> {

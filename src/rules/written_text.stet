@@ -1,4 +1,4 @@
-// What `write` has to write, for claims: a geometry's tree, and that tree's standard text.
+// What `write` has to write: a geometry's tree, and that tree's standard text.
 
 import type_parts { Optional }
 
