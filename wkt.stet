@@ -76,7 +76,6 @@ pub fn parse_repairing(text: Str) -> Repaired fails Error {
     reader.read_draft(text) returns read
       and result.shape.dimensions == read.dimensions
       and repairs.is_repaired(read.geometry, result.shape.geometry, read.dimensions)
-      and result.repairs.size == repairs.open_ring_count(read.geometry, read.dimensions)
       and result.repairs.map(repairs.report_of)
         == repairs.reports_due(read.geometry, read.dimensions)
   }

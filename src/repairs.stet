@@ -22,7 +22,6 @@ Repair is Shown {
 pub fn close_rings(edit geometry: Geometry, dimensions: Dimensions) -> List<Repair> {
   claim terminates
   claim is_repaired(old geometry, geometry, dimensions)
-  claim result.size == open_ring_count(old geometry, dimensions)
   claim result.map(report_of) == reports_due(old geometry, dimensions)
 
   match edit geometry {
@@ -49,7 +48,6 @@ fn close_surfaces(edit parts: List<Surface>, dimensions: Dimensions) -> List<Rep
     is_repaired_surface((old parts)[index], parts[index], dimensions)
   }
 
-  claim result.size == (old parts).sum(part => open_rings_of(part, dimensions))
   claim result.map(report_of)
     == numbered(:part, (old parts).map(part => surface_reports(part, dimensions)))
 
@@ -58,7 +56,6 @@ fn close_surfaces(edit parts: List<Surface>, dimensions: Dimensions) -> List<Rep
 
 fn close_surface(edit surface: Surface, dimensions: Dimensions) -> List<Repair> {
   claim is_repaired_surface(old surface, surface, dimensions)
-  claim result.size == open_rings_of(old surface, dimensions)
   claim result.map(report_of) == surface_reports(old surface, dimensions)
 
   match edit surface {
@@ -69,7 +66,6 @@ fn close_surface(edit surface: Surface, dimensions: Dimensions) -> List<Repair> 
 
 fn close_polygon(edit rings: Polygon) -> List<Repair> {
   claim is_repaired_polygon(old rings, rings)
-  claim result.size == (old rings).count(ring => is_open(ring))
   claim result.map(report_of) == polygon_reports(old rings)
 
   repair_each(edit rings, :ring, close_ring)
@@ -77,7 +73,6 @@ fn close_polygon(edit rings: Polygon) -> List<Repair> {
 
 fn close_ring(edit ring: Ring) -> List<Repair> {
   claim is_repaired_ring(old ring, ring)
-  claim result.size == ring.size - old ring.size
   claim result.map(report_of) == ring_reports(old ring)
 
   if not needs_closing(ring) { return [] }
@@ -87,7 +82,6 @@ fn close_ring(edit ring: Ring) -> List<Repair> {
 
 fn close_curve_polygon(edit rings: List<Curve>, dimensions: Dimensions) -> List<Repair> {
   claim is_repaired_curve_polygon(old rings, rings, dimensions)
-  claim result.size == (old rings).count(ring => is_open_curve(ring, dimensions))
   claim result.map(report_of) == curve_polygon_reports(old rings, dimensions)
 
   repair_each(edit rings, :ring, (edit ring) => close_curve(edit ring, dimensions))
@@ -97,7 +91,6 @@ fn close_curve_polygon(edit rings: List<Curve>, dimensions: Dimensions) -> List<
 // its error name a piece that isn't in the text.
 fn close_curve(edit ring: Curve, dimensions: Dimensions) -> List<Repair> {
   claim is_repaired_curve(old ring, ring, dimensions)
-  claim result.size == Int(is_open_curve(old ring, dimensions))
   claim result.map(report_of) == curve_reports(old ring, dimensions)
 
   if not is_only_unclosed(ring, dimensions) { return [] }
@@ -230,24 +223,6 @@ pub spec fn is_closed_compound(before: [Piece], after: [Piece]) -> Bool {
 
 spec fn start_of(pieces: [Piece]) -> Point? { points_of(try pieces.first()).first() }
 
-pub spec fn open_ring_count(geometry: Geometry, dimensions: Dimensions) -> Int {
-  match geometry {
-    :polygon(rings) => rings.count(ring => is_open(ring))
-    :multi_polygon(parts) => parts.sum(rings => rings.count(ring => is_open(ring)))
-    :collection(members) => members.sum(member => open_ring_count(member, dimensions))
-    :curve_polygon(rings) => rings.count(ring => is_open_curve(ring, dimensions))
-    :multi_surface(parts) => parts.sum(part => open_rings_of(part, dimensions))
-    else => 0
-  }
-}
-
-spec fn open_rings_of(surface: Surface, dimensions: Dimensions) -> Int {
-  match surface {
-    :polygon(rings) => rings.count(ring => is_open(ring))
-    :curve_polygon(rings) => rings.count(ring => is_open_curve(ring, dimensions))
-  }
-}
-
 // All that a Repair says. A proof's numbers and lists have no limits, so it needs a type of its
 // own.
 pub spec data Report { parts: List<Int>, ring: Int?, piece: Int?, point: Int?, added: Point }
@@ -314,6 +289,8 @@ spec fn curve_reports(ring: Curve, dimensions: Dimensions) -> List<Report> {
 
 // Joins the reports of a list's items, and gives each the number of its item, counted from 1.
 spec fn numbered(level: Level, by_item: [List<Report>]) -> List<Report> {
+  claim if by_item.all(reports => reports.is_empty()) { result.is_empty() }
+
   last = by_item.last() else return []
   numbered(level, by_item[..by_item.size - 1])
     + last.map(report => within(report, level, by_item.size))
@@ -391,14 +368,14 @@ pub proof fn valid_needs_no_repair(
 ) {
   require is_repaired(before, after, dimensions)
   claim if is_valid(before, dimensions, nesting) {
-    after == before and open_ring_count(before, dimensions) == 0
+    after == before and reports_due(before, dimensions).is_empty()
   }
 
   if is_valid(before, dimensions, nesting)
       and before is :collection(members)
       and after is :collection(closed) {
     prove every index in 0..members.size {
-      closed[index] == members[index] and open_ring_count(members[index], dimensions) == 0
+      closed[index] == members[index] and reports_due(members[index], dimensions).is_empty()
     } by {
       valid_needs_no_repair(members[index], closed[index], dimensions, nesting + 1)
     }
