@@ -1,15 +1,18 @@
 // What callers can rely on, from a text to its shape and back. These call the real functions.
 
 import ./src/lemmas/no_gaps
-import ./src/lemmas/reading { is_unambiguous, nests_well, valid_is_repairable }
+import ./src/lemmas/reading { is_unambiguous, nests_well }
 import ./src/lemmas/reading_back { text_spells, unlabeled_text_spells }
+import ./src/lemmas/repairing { valid_is_repairable }
 import ./src/lemmas/same_arcs
 import ./src/reader { read_draft }
-import ./src/repairs { is_repairable, is_repaired, report_of, reports_due }
 import ./src/rules/arcs { arcs_in, arcs_spelled }
 import ./src/rules/gaps { is_gapless }
 import ./src/rules/grammar { spells, tree_of }
 import ./src/rules/printed_numbers { points_survive_printing }
+import ./src/rules/repair_reports { report_of, reports_due }
+import ./src/rules/repairable_shapes { is_repairable }
+import ./src/rules/repaired_shapes { is_repaired }
 import ./src/rules/written_text { dimensions_shown, tree_for }
 import ./wkt { Dimensions, Geometry, Shape, parse, parse_repairing, write, write_unlabeled }
 

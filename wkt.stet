@@ -9,13 +9,17 @@ import decimal
 import ./src/errors
 import ./src/geometry
 import ./src/lemmas/labels
+import ./src/lemmas/repairing
 import ./src/points
 import ./src/reader
 import ./src/repairs
-import ./src/rules/first_fault
-import ./src/rules/grammar
-import ./src/rules/valid_shapes
-import ./src/rules/written_text
+import ./src/rules/first_fault { is_geometry_fault }
+import ./src/rules/grammar { spells }
+import ./src/rules/repair_reports { report_of, reports_due }
+import ./src/rules/repairable_shapes { is_repairable }
+import ./src/rules/repaired_shapes { is_repaired }
+import ./src/rules/valid_shapes { is_valid }
+import ./src/rules/written_text { holds_point, text_of, tree_for, without_labels }
 import ./src/shapes
 import ./src/writer
 
@@ -46,15 +50,13 @@ pub data Repaired { shape: Shape, repairs: List<Repair> }
 pub fn parse(text: Str) -> Shape fails Error {
   claim terminates
   claim never panics except ["deep recursion"]
-  claim if succeeds { grammar.spells(text, result.dimensions, result.geometry) }
+  claim if succeeds { spells(text, result.dimensions, result.geometry) }
   claim if reader.read_draft(text) returns read {
-    succeeds == valid_shapes.is_valid(read.geometry, read.dimensions, 0)
+    succeeds == is_valid(read.geometry, read.dimensions, 0)
       and if succeeds {
         result.geometry == read.geometry and result.dimensions == read.dimensions
       }
-      and if fails error {
-        first_fault.is_geometry_fault(read.geometry, read.dimensions, 0, error)
-      }
+      and if fails error { is_geometry_fault(read.geometry, read.dimensions, 0, error) }
   } else {
     fails
   }
@@ -70,21 +72,19 @@ pub fn parse_repairing(text: Str) -> Repaired fails Error {
   claim terminates
   claim never panics except ["deep recursion"]
   claim succeeds
-    == (reader.read_draft(text) returns read
-      and repairs.is_repairable(read.geometry, read.dimensions, 0))
+    == (reader.read_draft(text) returns read and is_repairable(read.geometry, read.dimensions, 0))
   claim if succeeds {
     reader.read_draft(text) returns read
       and result.shape.dimensions == read.dimensions
-      and repairs.is_repaired(read.geometry, result.shape.geometry, read.dimensions)
-      and result.repairs.map(repairs.report_of)
-        == repairs.reports_due(read.geometry, read.dimensions)
+      and is_repaired(read.geometry, result.shape.geometry, read.dimensions)
+      and result.repairs.map(report_of) == reports_due(read.geometry, read.dimensions)
   }
 
   // A fault in the shape is the first one that repair leaves.
   claim if reader.read_draft(text) returns read and fails error {
     any closed: Geometry {
-      repairs.is_repaired(read.geometry, closed, read.dimensions)
-        and first_fault.is_geometry_fault(closed, read.dimensions, 0, error)
+      is_repaired(read.geometry, closed, read.dimensions)
+        and is_geometry_fault(closed, read.dimensions, 0, error)
     }
   }
 
@@ -96,8 +96,8 @@ pub fn parse_repairing(text: Str) -> Repaired fails Error {
   var draft = reader.read_draft(text)
   spec before = draft.geometry
   made = repairs.close_rings(edit draft.geometry, draft.dimensions)
-  proof repairs.repair_makes_valid(before, draft.geometry, draft.dimensions, 0)
-  proof repairs.valid_needs_no_repair(before, draft.geometry, draft.dimensions, 0)
+  proof repairing.repair_makes_valid(before, draft.geometry, draft.dimensions, 0)
+  proof repairing.valid_needs_no_repair(before, draft.geometry, draft.dimensions, 0)
   Repaired { shape: Shape.new(draft.dimensions, take draft.geometry), repairs: made }
 }
 
@@ -105,7 +105,7 @@ pub fn parse_repairing(text: Str) -> Repaired fails Error {
 pub fn write(shape: Shape) -> Text {
   claim terminates
   claim never panics except ["deep recursion", decimal.Unbounded.text]
-  claim result == written_text.text_of(written_text.tree_for(shape.geometry, shape.dimensions))
+  claim result == text_of(tree_for(shape.geometry, shape.dimensions))
 
   writer.write(shape.geometry, labeled_as: shape.dimensions)
 }
@@ -116,12 +116,12 @@ pub fn write_unlabeled(shape: Shape) -> Text {
   claim terminates
   claim never panics except ["deep recursion", decimal.Unbounded.text]
 
-  spec labeled = written_text.tree_for(shape.geometry, shape.dimensions)
-  claim result == written_text.text_of(
-    if shape.dimensions == :xym and written_text.holds_point(labeled) {
+  spec labeled = tree_for(shape.geometry, shape.dimensions)
+  claim result == text_of(
+    if shape.dimensions == :xym and holds_point(labeled) {
       labeled
     } else {
-      written_text.without_labels(labeled)
+      without_labels(labeled)
     }
   )
 

@@ -2,9 +2,8 @@
 
 import ../geometry { Geometry }
 import ../points { Dimensions }
-import ../repairs { is_repairable }
 import ../rules/grammar { Node, is_geometry, is_well_nested }
-import ../rules/valid_shapes { is_valid }
+import ../rules/repairable_shapes { is_repairable }
 
 // A tree describes at most one geometry.
 pub proof fn is_unambiguous(node: Node, a: Geometry, b: Geometry) {
@@ -26,17 +25,6 @@ pub proof fn nests_well(node: Node, geometry: Geometry, dimensions: Dimensions, 
   if node is :shape(_, _, :list(items)) and geometry is :collection(members) {
     prove every index in 0..items.size { is_well_nested(items[index], nesting + 1) } by {
       nests_well(items[index], members[index], dimensions, nesting + 1)
-    }
-  }
-}
-
-pub proof fn valid_is_repairable(geometry: Geometry, dimensions: Dimensions, nesting: Int) {
-  require is_valid(geometry, dimensions, nesting)
-  claim is_repairable(geometry, dimensions, nesting)
-
-  if geometry is :collection(members) {
-    prove every member in members { is_repairable(member, dimensions, nesting + 1) } by {
-      valid_is_repairable(member, dimensions, nesting + 1)
     }
   }
 }

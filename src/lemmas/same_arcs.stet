@@ -2,9 +2,11 @@
 
 import ../geometry { Curve, Geometry, Piece, Surface }
 import ../points { Dimensions, Point }
-import ../repairs { is_repaired, is_repaired_curve, is_repaired_surface }
 import ../rules/arcs { arcs_in, arcs_spelled, curve_arcs, piece_arcs, surface_arcs }
 import ../rules/grammar { Item, Node, is_geometry, points_in }
+import ../rules/repaired_shapes {
+  is_repaired, is_repaired_curve, is_repaired_curve_polygon, is_repaired_surface,
+}
 
 pub proof fn repair_keeps_arcs(before: Geometry, after: Geometry, dimensions: Dimensions) {
   require is_repaired(before, after, dimensions)
@@ -39,7 +41,7 @@ proof fn surface_keeps_arcs(before: Surface, after: Surface, dimensions: Dimensi
 }
 
 proof fn rings_keep_arcs(before: [Curve], after: [Curve], dimensions: Dimensions) {
-  require repairs.is_repaired_curve_polygon(before, after, dimensions)
+  require is_repaired_curve_polygon(before, after, dimensions)
   claim after.flat_map(curve => curve_arcs(curve)) == before.flat_map(curve => curve_arcs(curve))
 
   prove every index in 0..before.size { curve_arcs(after[index]) == curve_arcs(before[index]) } by {

@@ -51,6 +51,11 @@ pub spec fn is_curve_ring(ring: Curve, dimensions: Dimensions) -> Bool {
   }
 }
 
+// Whether a ring has 3 or more points, and doesn't end where it starts.
+pub spec fn is_open(ring: [Point]) -> Bool {
+  ring.size >= 3 and not is_same_spot(ring[0], ring[ring.size - 1])
+}
+
 // Whether a curve is valid, has 3 or more points, and doesn't end where it starts.
 pub spec fn is_open_curve(ring: Curve, dimensions: Dimensions) -> Bool {
   is_curve(ring, dimensions) and match ring {
