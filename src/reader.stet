@@ -1,4 +1,5 @@
 // Reads text into a geometry, by recursive descent. The rules of a shape are left to `Shape.new`.
+// The terms that its claims use are at the end of the file.
 
 import ./errors { Error, Expected, Level }
 import ./geometry { Curve, Geometry, Kind, Piece, Polygon, Surface, max_nesting }
@@ -18,27 +19,7 @@ type Reader {
   declared: Dimensions? = none,  // What the labels so far agree on.
   first_point: Dimensions? = none,
 }
-
-spec fn Reader.rest(self) -> [u8] { @tokens.rest() }
-
-// Whether this is what `before` becomes by reading what was found.
-spec fn Reader.has_read(self, before: Reader, found: Found) -> Bool {
-  @rest() == found.rest and @has_noted(before, labels_in(found.node), points_in(found.node))
-}
-
-// Whether an item of this type comes next, with no label that disagrees.
-spec fn Reader.is_at<T: Item>(self, label: Dimensions?, nesting: Int) -> Bool {
-  node_at(@rest(), label) is some(found)
-    and T.fits(found.node, nesting)
-    and labels_agree(@declared, labels_in(found.node))
-}
-
-// Whether this is what `before` knows of the dimensions, once it has seen these labels and points.
-spec fn Reader.has_noted(self, before: Reader, labels: [Dimensions], points: [Point]) -> Bool {
-  labels_agree(before.declared, labels)
-    and @declared == (before.declared else labels.first())
-    and @first_point == (before.first_point else points.first()?.dimensions())
-}
+  claim every method { @tokens.remaining() <= old @tokens.remaining() }
 
 // What's known about the lists that follow a keyword. The label is the keyword's own, or else that
 // of the nearest one around it. A label never spreads sideways, since it would then turn the
@@ -76,13 +57,8 @@ pub fn read_draft(text: Str) -> Draft fails Error {
 // `nesting` is the number of collections around this geometry.
 fn Reader.geometry(edit self, outer_label: Dimensions?, nesting: Size) -> Geometry fails Error {
   decreases 2 * (max_nesting - nesting)  // `list` takes the odd numbers in between.
-  claim @tokens.remaining() <= old @tokens.remaining()
   claim if (old self).is_at<Geometry>(outer_label, nesting) { succeeds }
-  claim if succeeds {
-    node_at(old @rest(), outer_label) is some(found)
-      and @has_read(old self, found)
-      and Item.is_described_by(result, found.node)
-  }
+  claim if succeeds { @has_read(old self, outer_label, result) }
 
   start = @tokens
   scope = @enter(outer_label, nesting)
@@ -172,14 +148,8 @@ fn label_named(word: Str) -> Dimensions? {
 }
 
 fn Reader.surface(edit self, scope: Scope) -> Surface fails Error {
-  proved require scope.depth + 2 == scope.kind.depth
-  claim @tokens.remaining() <= old @tokens.remaining()
-  claim if (old self).is_at<Surface>(scope.label, scope.nesting) { succeeds }
-  claim if succeeds {
-    node_at(old @rest(), scope.label) is some(found)
-      and @has_read(old self, found)
-      and Item.is_described_by(result, found.node)
-  }
+  proved require scope.has_room_for<Surface>()
+  claim @reads_rightly(old self, scope, if succeeds { some(result) } else { none })
 
   match next_kind(@tokens) {
     none if is_at_bare_member(@tokens) => :polygon(@polygon(scope))
@@ -190,27 +160,15 @@ fn Reader.surface(edit self, scope: Scope) -> Surface fails Error {
 }
 
 fn Reader.curve_polygon(edit self, scope: Scope) -> List<Curve> fails Error {
-  proved require scope.depth + 2 == scope.kind.depth
-  claim @tokens.remaining() <= old @tokens.remaining()
-  claim if (old self).is_at<List<Curve>>(scope.label, scope.nesting) { succeeds }
-  claim if succeeds {
-    node_at(old @rest(), scope.label) is some(found)
-      and @has_read(old self, found)
-      and Item.is_described_by(result, found.node)
-  }
+  proved require scope.has_room_for<List<Curve>>()
+  claim @reads_rightly(old self, scope, if succeeds { some(result) } else { none })
 
   @list(scope, :ring, (edit reader, inner) => reader.curve(inner, :curve_ring))
 }
 
 fn Reader.curve(edit self, scope: Scope, expected: Expected) -> Curve fails Error {
-  proved require scope.depth + 1 == scope.kind.depth
-  claim @tokens.remaining() <= old @tokens.remaining()
-  claim if (old self).is_at<Curve>(scope.label, scope.nesting) { succeeds }
-  claim if succeeds {
-    node_at(old @rest(), scope.label) is some(found)
-      and @has_read(old self, found)
-      and Item.is_described_by(result, found.node)
-  }
+  proved require scope.has_room_for<Curve>()
+  claim @reads_rightly(old self, scope, if succeeds { some(result) } else { none })
 
   match next_kind(@tokens) {
     none if is_at_bare_member(@tokens) => :line_string(@points(scope))
@@ -222,27 +180,15 @@ fn Reader.curve(edit self, scope: Scope, expected: Expected) -> Curve fails Erro
 }
 
 fn Reader.pieces(edit self, scope: Scope) -> List<Piece> fails Error {
-  proved require scope.depth + 2 == scope.kind.depth
-  claim @tokens.remaining() <= old @tokens.remaining()
-  claim if (old self).is_at<List<Piece>>(scope.label, scope.nesting) { succeeds }
-  claim if succeeds {
-    node_at(old @rest(), scope.label) is some(found)
-      and @has_read(old self, found)
-      and Item.is_described_by(result, found.node)
-  }
+  proved require scope.has_room_for<List<Piece>>()
+  claim @reads_rightly(old self, scope, if succeeds { some(result) } else { none })
 
   @list(scope, :piece, (edit reader, inner) => reader.piece(inner))
 }
 
 fn Reader.piece(edit self, scope: Scope) -> Piece fails Error {
-  proved require scope.depth + 1 == scope.kind.depth
-  claim @tokens.remaining() <= old @tokens.remaining()
-  claim if (old self).is_at<Piece>(scope.label, scope.nesting) { succeeds }
-  claim if succeeds {
-    node_at(old @rest(), scope.label) is some(found)
-      and @has_read(old self, found)
-      and Item.is_described_by(result, found.node)
-  }
+  proved require scope.has_room_for<Piece>()
+  claim @reads_rightly(old self, scope, if succeeds { some(result) } else { none })
 
   match next_kind(@tokens) {
     none if is_at_bare_member(@tokens) => :line_string(@points(scope))
@@ -253,41 +199,23 @@ fn Reader.piece(edit self, scope: Scope) -> Piece fails Error {
 }
 
 fn Reader.polygon(edit self, scope: Scope) -> Polygon fails Error {
-  proved require scope.depth + 2 == scope.kind.depth
-  claim @tokens.remaining() <= old @tokens.remaining()
-  claim if (old self).is_at<Polygon>(scope.label, scope.nesting) { succeeds }
-  claim if succeeds {
-    node_at(old @rest(), scope.label) is some(found)
-      and @has_read(old self, found)
-      and Item.is_described_by(result, found.node)
-  }
+  proved require scope.has_room_for<Polygon>()
+  claim @reads_rightly(old self, scope, if succeeds { some(result) } else { none })
 
   @list(scope, :ring, (edit reader, inner) => reader.points(inner))
 }
 
 fn Reader.points(edit self, scope: Scope) -> List<Point> fails Error {
-  proved require scope.depth + 1 == scope.kind.depth
-  claim @tokens.remaining() <= old @tokens.remaining()
-  claim if (old self).is_at<List<Point>>(scope.label, scope.nesting) { succeeds }
-  claim if succeeds {
-    node_at(old @rest(), scope.label) is some(found)
-      and @has_read(old self, found)
-      and Item.is_described_by(result, found.node)
-  }
+  proved require scope.has_room_for<List<Point>>()
+  claim @reads_rightly(old self, scope, if succeeds { some(result) } else { none })
 
   @list(scope, :point, (edit reader, inner) => reader.point(inner))
 }
 
 // The standard puts each part in parentheses, but many programs leave them out.
 fn Reader.multi_point_part(edit self, scope: Scope) -> Point? fails Error {
-  proved require scope.depth + 1 == scope.kind.depth
-  claim @tokens.remaining() <= old @tokens.remaining()
-  claim if (old self).is_at<Point?>(scope.label, scope.nesting) { succeeds }
-  claim if succeeds {
-    node_at(old @rest(), scope.label) is some(found)
-      and @has_read(old self, found)
-      and Item.is_described_by(result, found.node)
-  }
+  proved require scope.has_room_for<Point?>()
+  claim @reads_rightly(old self, scope, if succeeds { some(result) } else { none })
 
   if @tokens.peek() == '(' or @tokens.peek_word().equals_no_case_ascii("EMPTY") {
     return @lone_point(scope)
@@ -297,18 +225,15 @@ fn Reader.multi_point_part(edit self, scope: Scope) -> Point? fails Error {
 }
 
 fn Reader.lone_point(edit self, scope: Scope) -> Point? fails Error {
-  proved require scope.depth + 1 == scope.kind.depth
-  claim @tokens.remaining() <= old @tokens.remaining()
-  claim if (old self).is_at<Point?>(scope.label, scope.nesting)
-      and not (old self).is_at<Point>(scope.label, scope.nesting) {
-    succeeds
-  }
+  proved require scope.has_room_for<Point?>()
 
+  // Unlike a MULTIPOINT's part, this can't be a bare point.
   claim if succeeds {
-    node_at(old @rest(), scope.label) is some(found)
-      and @has_read(old self, found)
-      and found.node is :list(_)
-      and Item.is_described_by(result, found.node)
+    @has_read<Point?>(old self, scope.label, result)
+      and node_at(old @rest(), scope.label)?.node is some(:list(_))
+  } else {
+    not (old self).is_at<Point?>(scope.label, scope.nesting)
+      or (old self).is_at<Point>(scope.label, scope.nesting)
   }
 
   if not @open_list(scope) { return none }
@@ -319,14 +244,8 @@ fn Reader.lone_point(edit self, scope: Scope) -> Point? fails Error {
 }
 
 fn Reader.point(edit self, scope: Scope) -> Point fails Error {
-  proved require scope.depth <= scope.kind.depth
-  claim @tokens.remaining() <= old @tokens.remaining()
-  claim if (old self).is_at<Point>(scope.label, scope.nesting) { succeeds }
-  claim if succeeds {
-    node_at(old @rest(), scope.label) is some(found)
-      and @has_read(old self, found)
-      and found.node == :point(result)
-  }
+  proved require scope.depth <= scope.kind.depth  // It's less for a MULTIPOINT's bare part.
+  claim @reads_rightly(old self, scope, if succeeds { some(result) } else { none })
 
   if @tokens.peek() == '(' { fail too_deep(@tokens, scope) }
   if not @tokens.may_be_at_number() { reject_keyword(@tokens, scope) }
@@ -360,15 +279,9 @@ inline fn Reader.list<T: Owned + Item>(
   level: Level,
   read_item: fn(edit Reader, Scope) -> T fails Error,
 ) -> List<T> fails Error {
-  proved require scope.depth + 1 + T.depth() == scope.kind.depth
+  proved require scope.has_room_for<List<T>>()
   decreases 2 * (max_nesting - scope.nesting) + 1
-  claim @tokens.remaining() <= old @tokens.remaining()
-  claim if (old self).is_at<List<T>>(scope.label, scope.nesting) { succeeds }
-  claim if succeeds {
-    node_at(old @rest(), scope.label) is some(found)
-      and @has_read(old self, found)
-      and Item.is_described_by(result, found.node)
-  }
+  claim @reads_rightly(old self, scope, if succeeds { some(result) } else { none })
 
   var items = List<T>()
   if not @open_list(scope) { return items }
@@ -439,3 +352,43 @@ fn reject_keyword(tokens: Tokens, scope: Scope) fails Error {
 
   fail tokens.error(:misplaced_keyword(scope.kind))
 }
+
+// ## Terms for the claims
+
+// What a method that reads an item has to do. If it returns one, it has read just that item. It may
+// only fail, which is none here, if no such item comes next.
+spec fn Reader.reads_rightly<T: Item>(self, before: Reader, scope: Scope, returned: T?) -> Bool {
+  match returned {
+    some(item) => @has_read(before, scope.label, item)
+    none => not before.is_at<T>(scope.label, scope.nesting)
+  }
+}
+
+// Whether this item came next in `before`, and this is what `before` becomes by reading it.
+spec fn Reader.has_read<T: Item>(self, before: Reader, label: Dimensions?, item: T) -> Bool {
+  node_at(before.rest(), label) is some(found)
+    and item.is_described_by(found.node)
+    and @rest() == found.rest
+    and @has_noted(before, labels_in(found.node), points_in(found.node))
+}
+
+// Whether an item of this type comes next, with no label that disagrees.
+spec fn Reader.is_at<T: Item>(self, label: Dimensions?, nesting: Int) -> Bool {
+  node_at(@rest(), label) is some(found)
+    and T.fits(found.node, nesting)
+    and labels_agree(@declared, labels_in(found.node))
+}
+
+// Whether this is what `before` knows of the dimensions, once it has seen these labels and points.
+spec fn Reader.has_noted(self, before: Reader, labels: [Dimensions], points: [Point]) -> Bool {
+  labels_agree(before.declared, labels)
+    and @declared == (before.declared else labels.first())
+    and @first_point == (before.first_point else points.first()?.dimensions())
+}
+
+spec fn Reader.rest(self) -> [u8] { @tokens.rest() }
+
+// Whether the parentheses that are open and an item's own add up to what the keyword needs. An
+// error about nesting quotes `Kind.depth`, and this keeps that in step with what's really read. It
+// also keeps `depth` from overflowing.
+spec fn Scope.has_room_for<T: Item>(self) -> Bool { @depth + T.depth() == @kind.depth }
