@@ -53,6 +53,15 @@ pub table Kind      | keyword: Str         | depth: Int | example: Str {
   multi_surface     | "MULTISURFACE"       | 3          | "(((0 0, 4 0, 4 3, 0 0)), CURVEPOLYGON (CIRCULARSTRING (5 0, 7 0, 5 0)))"
 }
 
+// Whether a kind's members can have keywords, which go directly inside its own parentheses.
+internal fn Kind.has_keywords_inside(self) -> Bool {
+  match self {
+    :collection | :compound_curve | :curve_polygon | :multi_curve | :multi_surface => true
+    :point | :line_string | :polygon | :circular_string => false
+    :multi_point | :multi_line_string | :multi_polygon => false
+  }
+}
+
 pub fn Geometry.kind(self) -> Kind {
   match self {
     :point(_) => :point

@@ -217,10 +217,7 @@ fn Reader.multi_point_part(edit self, scope: Scope) -> Point? fails Error {
   proved require scope.has_room_for<Point?>()
   claim @reads_rightly(old self, scope, if succeeds { some(result) } else { none })
 
-  if @tokens.peek() == '(' or @tokens.peek_word().equals_no_case_ascii("EMPTY") {
-    return @lone_point(scope)
-  }
-
+  if is_at_list(@tokens) { return @lone_point(scope) }
   @point(scope) catch error { fail error.inside(:point, 0) }
 }
 
@@ -317,10 +314,12 @@ fn Reader.open_list(edit self, scope: Scope) -> Bool fails Error {
   fail @tokens.unexpected(:opening)
 }
 
-// A number counts too, so that the parentheses that it lacks are explained.
-fn is_at_bare_member(tokens: Tokens) -> Bool {
-  tokens.peek() == '(' or tokens.peek_word().equals_no_case_ascii("EMPTY") or tokens.is_at_number()
+fn is_at_list(tokens: Tokens) -> Bool {
+  tokens.peek() == '(' or tokens.peek_word().equals_no_case_ascii("EMPTY")
 }
+
+// A number counts too, so that the parentheses that it lacks are explained.
+fn is_at_bare_member(tokens: Tokens) -> Bool { is_at_list(tokens) or tokens.is_at_number() }
 
 // A comma with no number after it is a stray one, or follows a parenthesis that was left out.
 fn is_at_another_point(tokens: Tokens) -> Bool {
@@ -342,11 +341,13 @@ fn too_deep(tokens: Tokens, scope: Scope) -> Error {
   tokens.error(:wrong_depth(scope.kind, depth))
 }
 
-// Explains a shape that's written like a collection, as in MULTIPOINT (POINT (1 2)). Some kinds do
-// have keywords inside them, but only directly inside their own parentheses.
+// Fails if a keyword comes where a list or a point should be, with one of two errors:
+// - If the kind has keywords inside it, this one is too deep, as in MULTICURVE ((LINESTRING ())).
+// - Any other kind can't have one at all, as in MULTIPOINT (POINT (1 2)).
+// With no parenthesis open, the keyword isn't inside the shape, and the caller explains it.
 fn reject_keyword(tokens: Tokens, scope: Scope) fails Error {
   if scope.depth == 0 or next_kind(tokens) is none { return }
-  if scope.kind is :compound_curve | :curve_polygon | :multi_curve | :multi_surface {
+  if scope.kind.has_keywords_inside() {
     fail tokens.error(:wrong_keyword_depth(scope.kind, scope.depth))
   }
 
