@@ -54,7 +54,7 @@ pub table Kind      | keyword: Str         | depth: Int | example: Str {
 }
 
 // Whether a kind's members can have keywords, which go directly inside its own parentheses.
-internal fn Kind.has_keywords_inside(self) -> Bool {
+internal inline fn Kind.has_keywords_inside(self) -> Bool {
   match self {
     :collection | :compound_curve | :curve_polygon | :multi_curve | :multi_surface => true
     :point | :line_string | :polygon | :circular_string => false

@@ -5,7 +5,7 @@ import ./errors { Error, Expected, Level }
 import ./geometry { Curve, Geometry, Kind, Piece, Polygon, Surface, max_nesting }
 import ./points { Coordinate, Dimensions, Point, from_numbers }
 import ./rules/grammar {
-  Found, Header, Item, Items, Node, Numbers, header_at, items_at, labels_agree, labels_in, node_at,
+  Header, Item, Items, Node, Numbers, header_at, items_at, labels_agree, labels_in, node_at,
   numbers_at, points_in,
 }
 import ./rules/next_token
@@ -314,7 +314,7 @@ fn Reader.open_list(edit self, scope: Scope) -> Bool fails Error {
   fail @tokens.unexpected(:opening)
 }
 
-fn is_at_list(tokens: Tokens) -> Bool {
+inline fn is_at_list(tokens: Tokens) -> Bool {
   tokens.peek() == '(' or tokens.peek_word().equals_no_case_ascii("EMPTY")
 }
 
