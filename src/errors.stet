@@ -4,6 +4,7 @@ import scan
 
 import ./geometry { Kind, max_nesting, min_arc_points, min_line_points, min_ring_points }
 import ./points { Dimensions, Point, max_digits }
+import ./quoting { max_problem_bytes, quoted }
 
 pub data Error {
   problem: Problem,
@@ -93,7 +94,7 @@ Problem is Shown {
   fn text(self) -> Text {
     // A message can't flood a log. A word is shortened before it's put in a problem.
     claim result.size
-      <= 420 + match self {
+      <= max_problem_bytes + match self {
         :unexpected(_, some(word)) | :out_of_range(word) => word.size
         else => 0
       }
@@ -117,12 +118,12 @@ Problem is Shown {
       :short_line(count) => "a line needs at least {min_line_points} points, but this has {count}"
       :short_ring(count) => "a ring needs at least {min_ring_points} points, but this has {count}"
       :unclosed_ring(first, last) =>
-        "the ring starts at ({first.quoted()}), but ends at ({last.quoted()})"
+        "the ring starts at ({quoted(first)}), but ends at ({quoted(last)})"
       :too_many_collections => "collections are nested more than {max_nesting} deep"
       :wrong_arc_count(count) => "a CIRCULARSTRING needs an odd number of points,"
         + " at least {min_arc_points}, but this has {count}"
       :gap(end, start) =>
-        "the piece before ends at ({end.quoted()}), but this one starts at ({start.quoted()})"
+        "the piece before ends at ({quoted(end)}), but this one starts at ({quoted(start)})"
       :wrong_keyword_depth(kind, depth) => "a {kind.keyword} needs 1 pair of parentheses"
         + " around a keyword, but has {depth}. {advice(kind)}"
     }

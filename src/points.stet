@@ -84,27 +84,15 @@ Point is Shown {
   fn text(self) -> Text {
     claim result == written_text.point_text(self)
 
-    var text = "{@x} {@y}"
-    if @z is some(z) { text.add(" {z}") }
-    if @m is some(m) { text.add(" {m}") }
-    text
+    // A closure that interpolates the number would copy its text, and slow all writing.
+    @text_by(Unbounded.text)
   }
 }
 
-// How many characters of a coordinate an error or a report shows.
-const max_quoted_chars = 40
-
-// The point's text for an error or a report, which mustn't grow with its coordinates.
-internal fn Point.quoted(self) -> Text {
-  var text = "{quoted(@x)} {quoted(@y)}"
-  if @z is some(z) { text.add(" {quoted(z)}") }
-  if @m is some(m) { text.add(" {quoted(m)}") }
+// Returns a point's numbers in order, with spaces between them, each as `show` gives it.
+internal inline fn Point.text_by(self, show: fn(Coordinate) -> Text) -> Text {
+  var text = "{show(@x)} {show(@y)}"
+  if @z is some(z) { text.add(" {show(z)}") }
+  if @m is some(m) { text.add(" {show(m)}") }
   text
-}
-
-// A long coordinate loses its middle, so that its sign and any exponent still show.
-fn quoted(number: Coordinate) -> Text {
-  text = "{number}"
-  if text.size <= max_quoted_chars { return text }
-  "{text.first_bytes(max_quoted_chars / 2)}...{text.last_bytes(max_quoted_chars / 2)}"
 }

@@ -3,6 +3,7 @@
 import ./errors { Level, Place }
 import ./geometry { Curve, Geometry, Piece, Polygon, Ring, Surface, needs_closing }
 import ./points { Dimensions, Point }
+import ./quoting { max_report_bytes, quoted }
 import ./rules/repair_reports {
   Report, curve_polygon_reports, curve_reports, numbered, polygon_reports, report_of, reports_due,
   ring_reports, surface_reports, within,
@@ -19,9 +20,9 @@ pub data Repair { place: Place, added: Point }
 
 Repair is Shown {
   fn text(self) -> Text {
-    claim result.size <= "{@place}".size + 210
+    claim result.size <= "{@place}".size + max_report_bytes
 
-    "{@place}: added ({@added.quoted()}) to close the ring"
+    "{@place}: added ({quoted(@added)}) to close the ring"
   }
 }
 

@@ -5,6 +5,7 @@ import scan
 
 import ./errors { Error, Expected, Problem }
 import ./points { Coordinate, coordinate_in }
+import ./quoting { quoted_word }
 import ./rules/next_token {
   after_byte, after_word, next_byte, next_word, number_named, trimmed, word_size,
 }
@@ -15,9 +16,6 @@ const word_bytes =
   ascii_set_where(byte => byte.is_letter() or byte.is_digit() or byte is '+' | '-' | '.' | '_')
 
 const blank = ascii_set(" \t\n\x0c\r")
-
-// How much of a word an error quotes.
-const max_quoted_bytes = 40
 
 // The scanner's own calls for tokens would also skip comments, and a proof can't tell that it has
 // none. So the methods that have claims skip blanks for themselves.
@@ -98,7 +96,7 @@ pub fn Tokens.coordinate(edit self) -> Coordinate fails Error {
   word = @peek_word()
   coordinate = coordinate_in(word) else {
     if not @is_at_number() { fail @unexpected(:number) }
-    fail @error(:out_of_range(shortened(word)))
+    fail @error(:out_of_range(quoted_word(word)))
   }
 
   @skip_word()
@@ -121,14 +119,10 @@ pub fn Tokens.unexpected(self, expected: Expected) -> Error {
 fn Tokens.quote_next(self) -> Text? {
   var ahead = @input
   word = ahead.eat_word(word_bytes)
-  if not word.is_empty() { return shortened(word) }
+  if not word.is_empty() { return quoted_word(word) }
 
   char = try ahead.peek()
   if char is '!'..='~' { "{char}" } else { "U+{Int(char).hex(4).upper_ascii()}" }
-}
-
-fn shortened(word: Str) -> Text {
-  if word.size <= max_quoted_bytes { word } else { "{word.first_bytes(max_quoted_bytes)}..." }
 }
 
 proof fn words_agree(text: [u8]) { claim text.skip(0, word_bytes) == word_size(text) }
