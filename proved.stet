@@ -13,7 +13,7 @@ import ./src/rules/printed_numbers { points_survive_printing }
 import ./src/rules/repair_reports { report_of, reports_due }
 import ./src/rules/repairable_shapes { is_repairable }
 import ./src/rules/repaired_shapes { is_repaired }
-import ./src/rules/written_text { dimensions_shown, tree_for }
+import ./src/rules/written_text { dimensions_shown, label_for, tree_for }
 import ./wkt { Dimensions, Geometry, Shape, parse, parse_repairing, write, write_unlabeled }
 
 // Every spelling of a valid shape is accepted, and is read as that shape.
@@ -39,7 +39,7 @@ pub proof fn parse_repairing_accepts(text: Str, dimensions: Dimensions, geometry
 // Writing a shape and reading it back gives the same shape. That `coordinate_in` reads back each
 // of its numbers is only tested.
 pub proof fn reads_back(shape: Shape) {
-  require points_survive_printing(tree_for(shape.geometry, shape.dimensions))
+  require points_survive_printing(tree_for(shape.geometry, label_for(shape.dimensions)))
   claim parse(write(shape)) == shape
 
   text_spells(shape.geometry, shape.dimensions)
@@ -51,7 +51,7 @@ pub proof fn reads_back(shape: Shape) {
 pub proof fn unlabeled_reads_back(shape: Shape) {
   spec shown = dimensions_shown(shape.geometry, shape.dimensions)
 
-  require points_survive_printing(tree_for(shape.geometry, shape.dimensions))
+  require points_survive_printing(tree_for(shape.geometry, label_for(shape.dimensions)))
 
   claim parse(write_unlabeled(shape)) returns read
     and read.geometry == shape.geometry

@@ -19,7 +19,7 @@ import ./src/rules/repair_reports { report_of, reports_due }
 import ./src/rules/repairable_shapes { is_repairable }
 import ./src/rules/repaired_shapes { is_repaired }
 import ./src/rules/valid_shapes { is_valid }
-import ./src/rules/written_text { holds_point, text_of, tree_for, without_labels }
+import ./src/rules/written_text { holds_point, label_for, text_of, tree_for, without_labels }
 import ./src/shapes
 import ./src/writer
 
@@ -105,9 +105,9 @@ pub fn parse_repairing(text: Str) -> Repaired fails Error {
 pub fn write(shape: Shape) -> Text {
   claim terminates
   claim never panics except ["deep recursion", decimal.Unbounded.text]
-  claim result == text_of(tree_for(shape.geometry, shape.dimensions))
+  claim result == text_of(tree_for(shape.geometry, label_for(shape.dimensions)))
 
-  writer.write(shape.geometry, labeled_as: shape.dimensions)
+  writer.write(shape.geometry, writer.label_of(shape.dimensions))
 }
 
 // Like `write`, but leaves out the labels, for tools that refuse them. An XYM shape that has a
@@ -116,7 +116,7 @@ pub fn write_unlabeled(shape: Shape) -> Text {
   claim terminates
   claim never panics except ["deep recursion", decimal.Unbounded.text]
 
-  spec labeled = tree_for(shape.geometry, shape.dimensions)
+  spec labeled = tree_for(shape.geometry, label_for(shape.dimensions))
   claim result == text_of(
     if shape.dimensions == :xym and holds_point(labeled) {
       labeled
@@ -125,8 +125,8 @@ pub fn write_unlabeled(shape: Shape) -> Text {
     }
   )
 
-  proof labels.xy_has_no_labels(shape.geometry, shape.dimensions)
-  proof labels.has_point_finds_any(shape.geometry, shape.dimensions)
+  proof labels.only_labels_are_left_out(shape.geometry, label_for(shape.dimensions))
+  proof labels.has_point_finds_any(shape.geometry, label_for(shape.dimensions))
   needs_labels = shape.dimensions == :xym and geometry.has_point(shape.geometry)
-  writer.write(shape.geometry, labeled_as: if needs_labels { :xym } else { :xy })
+  writer.write(shape.geometry, label: if needs_labels { :xym } else { none })
 }

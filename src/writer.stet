@@ -4,19 +4,25 @@ import ./geometry { Curve, Geometry, Kind, Piece, Polygon, Surface }
 import ./points { Dimensions, Point }
 import ./rules/written_text { Written, joined, text_of, tree_for }
 
-// Every keyword is labeled for `dimensions`, so with `:xy` none is. Points are always written
-// whole.
-type Writer { dimensions: Dimensions, out: Text = "" }
+// `label` goes on every keyword, unless it's none. Points are always written whole.
+type Writer { label: Dimensions?, out: Text = "" }
+  claim @label != :xy  // There's no label for XY.
 
 // Whether this is `before` with an item's text added, and no other change.
 spec fn Writer.has_put<T: Written>(self, before: Writer, item: T) -> Bool {
-  @dimensions == before.dimensions and @out == before.out + text_of(item.tree(@dimensions))
+  @label == before.label and @out == before.out + text_of(item.tree(@label))
 }
 
-pub fn write(geometry: Geometry, labeled_as: Dimensions) -> Text {
-  claim result == text_of(tree_for(geometry, labeled_as))
+// Returns the label that declares these dimensions.
+pub fn label_of(dimensions: Dimensions) -> Dimensions? {
+  if dimensions == :xy { none } else { dimensions }
+}
 
-  var writer = Writer { dimensions: labeled_as }
+pub fn write(geometry: Geometry, label: Dimensions?) -> Text {
+  proved require label != :xy
+  claim result == text_of(tree_for(geometry, label))
+
+  var writer = Writer { label }
   writer.put_geometry(geometry)
   writer.out
 }
@@ -42,7 +48,7 @@ fn Writer.put_geometry(edit self, geometry: Geometry) {
 
 fn Writer.put_keyword(edit self, kind: Kind) {
   @out.add(kind.keyword)
-  @out.add(if @dimensions == :xy { " " } else { " {@dimensions.label} " })
+  @out.add(if @label is some(declared) { " {declared.label} " } else { " " })
 }
 
 fn Writer.put_surface(edit self, surface: Surface) {
@@ -103,10 +109,10 @@ fn Writer.put_list<T: Written>(edit self, items: List<T>, put_item: fn(edit Writ
 
   if items.is_empty() { return @out.add("EMPTY") }
 
-  spec texts = items.map(item => text_of(item.tree(@dimensions)))
+  spec texts = items.map(item => text_of(item.tree(@label)))
   @out.add("(")
   for index, item in items {
-    invariant @dimensions == old @dimensions and @out == old @out + "(" + joined(texts[..index])
+    invariant @label == old @label and @out == old @out + "(" + joined(texts[..index])
 
     if index > 0 { @out.add(", ") }
     put_item(edit self, item)

@@ -3,7 +3,7 @@ import ./shapes { Shape }
 
 fn written(dimensions: Dimensions, geometry: Geometry) -> Text {
   shape = Shape.new(dimensions, geometry)
-  write(shape.geometry, labeled_as: shape.dimensions)
+  write(shape.geometry, label_of(shape.dimensions))
 }
 
 test "each kind is written in the standard form" {

@@ -15,19 +15,19 @@ import ../rules/printed_numbers {
 }
 import ../rules/valid_shapes { is_curve, is_surface, is_valid }
 import ../rules/written_text {
-  Written, dimensions_shown, holds_point, joined, label_text, number_text, point_text, text_of,
-  tree_for, without_labels,
+  Written, dimensions_shown, holds_point, joined, label_for, label_text, number_text, point_text,
+  text_of, tree_for, without_labels,
 }
-import ./labels { xy_has_no_labels }
+import ./labels { only_labels_are_left_out }
 
 pub proof fn text_spells(geometry: Geometry, dimensions: Dimensions) {
-  spec tree = tree_for(geometry, dimensions)
+  spec tree = tree_for(geometry, label_for(dimensions))
 
   require is_valid(geometry, dimensions, 0), points_survive_printing(tree)
 
   claim spells(text_of(tree), dimensions, geometry)
 
-  tree_is_faithful(geometry, dimensions)
+  tree_is_faithful(geometry, label_for(dimensions))
   tree_is_uniform(geometry, dimensions, 0)
   is_uniformly_writable(tree, dimensions, none)
   uniform_dimensions(tree, dimensions)
@@ -35,7 +35,7 @@ pub proof fn text_spells(geometry: Geometry, dimensions: Dimensions) {
 }
 
 pub proof fn unlabeled_text_spells(geometry: Geometry, dimensions: Dimensions) {
-  spec tree = tree_for(geometry, dimensions)
+  spec tree = tree_for(geometry, label_for(dimensions))
   spec shown = dimensions_shown(geometry, dimensions)
 
   require is_valid(geometry, dimensions, 0), points_survive_printing(tree), shown != :xym
@@ -43,8 +43,8 @@ pub proof fn unlabeled_text_spells(geometry: Geometry, dimensions: Dimensions) {
   claim spells(text_of(without_labels(tree)), shown, geometry)
   claim is_valid(geometry, shown, 0)
 
-  xy_has_no_labels(geometry, dimensions)
-  tree_is_faithful(geometry, :xy)
+  only_labels_are_left_out(geometry, label_for(dimensions))
+  tree_is_faithful(geometry, none)
   tree_is_uniform(geometry, dimensions, 0)
   uniform_dimensions(tree, dimensions)
   only_points_are_left(tree)
@@ -67,22 +67,24 @@ spec fn is_uniform(node: Node, dimensions: Dimensions) -> Bool {
   }
 }
 
-proof fn tree_is_faithful(geometry: Geometry, dimensions: Dimensions) {
-  claim is_geometry(tree_for(geometry, dimensions), geometry)
+proof fn tree_is_faithful(geometry: Geometry, label: Dimensions?) {
+  claim is_geometry(tree_for(geometry, label), geometry)
 
   if geometry is :collection(members) {
-    prove every member in members { is_geometry(tree_for(member, dimensions), member) } by {
-      tree_is_faithful(member, dimensions)
+    prove every member in members { is_geometry(tree_for(member, label), member) } by {
+      tree_is_faithful(member, label)
     }
   }
 }
 
 proof fn tree_is_uniform(geometry: Geometry, dimensions: Dimensions, nesting: Int) {
   require is_valid(geometry, dimensions, nesting)
-  claim is_uniform(tree_for(geometry, dimensions), dimensions)
+  claim is_uniform(tree_for(geometry, label_for(dimensions)), dimensions)
 
   if geometry is :collection(members) {
-    prove every member in members { is_uniform(tree_for(member, dimensions), dimensions) } by {
+    prove every member in members {
+      is_uniform(tree_for(member, label_for(dimensions)), dimensions)
+    } by {
       tree_is_uniform(member, dimensions, nesting + 1)
     }
   }
@@ -92,7 +94,7 @@ proof fn tree_is_uniform(geometry: Geometry, dimensions: Dimensions, nesting: In
   }
 
   if geometry is :multi_surface(parts) {
-    prove every part in parts { is_uniform(part.tree(dimensions), dimensions) } by {
+    prove every part in parts { is_uniform(part.tree(label_for(dimensions)), dimensions) } by {
       surface_is_uniform(part, dimensions)
     }
   }
@@ -100,14 +102,14 @@ proof fn tree_is_uniform(geometry: Geometry, dimensions: Dimensions, nesting: In
 
 proof fn surface_is_uniform(surface: Surface, dimensions: Dimensions) {
   require is_surface(surface, dimensions)
-  claim is_uniform(surface.tree(dimensions), dimensions)
+  claim is_uniform(surface.tree(label_for(dimensions)), dimensions)
 
   if surface is :curve_polygon(rings) { curves_are_uniform(rings, dimensions) }
 }
 
 proof fn curves_are_uniform(curves: [Curve], dimensions: Dimensions) {
   require every curve in curves { is_curve(curve, dimensions) }
-  claim every curve in curves { is_uniform(curve.tree(dimensions), dimensions) }
+  claim every curve in curves { is_uniform(curve.tree(label_for(dimensions)), dimensions) }
 }
 
 proof fn uniform_dimensions(node: Node, dimensions: Dimensions) {
@@ -172,7 +174,8 @@ proof fn is_writable_unlabeled(node: Node, dimensions: Dimensions) {
 }
 
 proof fn pointless_is_xy(geometry: Geometry, dimensions: Dimensions, nesting: Int) {
-  require is_valid(geometry, dimensions, nesting), not holds_point(tree_for(geometry, dimensions))
+  require is_valid(geometry, dimensions, nesting),
+    not holds_point(tree_for(geometry, label_for(dimensions)))
   claim is_valid(geometry, :xy, nesting)
 
   if geometry is :collection(members) {
@@ -199,12 +202,12 @@ spec fn is_empty_curve(curve: Curve) -> Bool {
 }
 
 proof fn pointless_curve_is_empty(curve: Curve, dimensions: Dimensions) {
-  require is_curve(curve, dimensions), not holds_point(curve.tree(dimensions))
+  require is_curve(curve, dimensions), not holds_point(curve.tree(label_for(dimensions)))
   claim is_empty_curve(curve)
 }
 
 proof fn pointless_surface_is_empty(surface: Surface, dimensions: Dimensions) {
-  require is_surface(surface, dimensions), not holds_point(surface.tree(dimensions))
+  require is_surface(surface, dimensions), not holds_point(surface.tree(label_for(dimensions)))
   claim surface is :polygon([]) | :curve_polygon([])
 
   if surface is :curve_polygon([ring, ..]) { pointless_curve_is_empty(ring, dimensions) }

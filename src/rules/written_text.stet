@@ -7,82 +7,79 @@ import ../points { Coordinate, Dimensions, Point }
 import ./grammar { Node }
 
 // Every keyword is labeled, unless the shape is XY.
-spec fn label_for(dimensions: Dimensions) -> Dimensions? {
+pub spec fn label_for(dimensions: Dimensions) -> Dimensions? {
   if dimensions == :xy { none } else { dimensions }
 }
 
-// `dimensions` only decides the labels. Each point has all its own numbers.
-pub spec fn tree_for(geometry: Geometry, dimensions: Dimensions) -> Node {
-  label = label_for(dimensions)
+// Every keyword has `label`, which may be none. Each point has all its own numbers.
+pub spec fn tree_for(geometry: Geometry, label: Dimensions?) -> Node {
   match geometry {
-    :point(point) => :shape(:point, label, Written.tree(point, dimensions))
-    :line_string(line) => :shape(:line_string, label, line.tree(dimensions))
-    :polygon(rings) => :shape(:polygon, label, rings.tree(dimensions))
-    :multi_point(points) => :shape(:multi_point, label, points.tree(dimensions))
-    :multi_line_string(lines) => :shape(:multi_line_string, label, lines.tree(dimensions))
-    :multi_polygon(parts) => :shape(:multi_polygon, label, parts.tree(dimensions))
+    :point(point) => :shape(:point, label, Written.tree(point, label))
+    :line_string(line) => :shape(:line_string, label, line.tree(label))
+    :polygon(rings) => :shape(:polygon, label, rings.tree(label))
+    :multi_point(points) => :shape(:multi_point, label, points.tree(label))
+    :multi_line_string(lines) => :shape(:multi_line_string, label, lines.tree(label))
+    :multi_polygon(parts) => :shape(:multi_polygon, label, parts.tree(label))
     :collection(members) =>
-      :shape(:collection, label, :list(members.map(member => tree_for(member, dimensions))))
-    :circular_string(arcs) => :shape(:circular_string, label, arcs.tree(dimensions))
-    :compound_curve(pieces) => :shape(:compound_curve, label, pieces.tree(dimensions))
-    :curve_polygon(rings) => :shape(:curve_polygon, label, rings.tree(dimensions))
-    :multi_curve(curves) => :shape(:multi_curve, label, curves.tree(dimensions))
-    :multi_surface(parts) => :shape(:multi_surface, label, parts.tree(dimensions))
+      :shape(:collection, label, :list(members.map(member => tree_for(member, label))))
+    :circular_string(arcs) => :shape(:circular_string, label, arcs.tree(label))
+    :compound_curve(pieces) => :shape(:compound_curve, label, pieces.tree(label))
+    :curve_polygon(rings) => :shape(:curve_polygon, label, rings.tree(label))
+    :multi_curve(curves) => :shape(:multi_curve, label, curves.tree(label))
+    :multi_surface(parts) => :shape(:multi_surface, label, parts.tree(label))
   }
 }
 
 // What the writer puts in a list.
 pub trait Written {
-  spec tree(self, dimensions: Dimensions) -> Node
+  spec tree(self, label: Dimensions?) -> Node
 }
 
 pub Point is Written {
-  spec fn tree(self, _dimensions: Dimensions) -> Node { :point(self) }
+  spec fn tree(self, _label: Dimensions?) -> Node { :point(self) }
 }
 
 pub List<T: Written> is Written {
-  spec fn tree(self, dimensions: Dimensions) -> Node { :list(@map(item => item.tree(dimensions))) }
+  spec fn tree(self, label: Dimensions?) -> Node { :list(@map(item => item.tree(label))) }
 }
 
 pub Optional<T: Written> is Written {
-  spec fn tree(self, dimensions: Dimensions) -> Node {
-    if self is some(item) { :list([item.tree(dimensions)]) } else { :list([]) }
+  spec fn tree(self, label: Dimensions?) -> Node {
+    if self is some(item) { :list([item.tree(label)]) } else { :list([]) }
   }
 }
 
 // Outside a collection, a member that's a line or a polygon has no keyword.
 pub Piece is Written {
-  spec fn tree(self, dimensions: Dimensions) -> Node {
+  spec fn tree(self, label: Dimensions?) -> Node {
     match self {
-      :line_string(line) => line.tree(dimensions)
-      :circular_string(arcs) =>
-        :shape(:circular_string, label_for(dimensions), arcs.tree(dimensions))
+      :line_string(line) => line.tree(label)
+      :circular_string(arcs) => :shape(:circular_string, label, arcs.tree(label))
     }
   }
 }
 
 pub Curve is Written {
-  spec fn tree(self, dimensions: Dimensions) -> Node {
-    label = label_for(dimensions)
+  spec fn tree(self, label: Dimensions?) -> Node {
     match self {
-      :line_string(line) => line.tree(dimensions)
-      :circular_string(arcs) => :shape(:circular_string, label, arcs.tree(dimensions))
-      :compound_curve(pieces) => :shape(:compound_curve, label, pieces.tree(dimensions))
+      :line_string(line) => line.tree(label)
+      :circular_string(arcs) => :shape(:circular_string, label, arcs.tree(label))
+      :compound_curve(pieces) => :shape(:compound_curve, label, pieces.tree(label))
     }
   }
 }
 
 pub Surface is Written {
-  spec fn tree(self, dimensions: Dimensions) -> Node {
+  spec fn tree(self, label: Dimensions?) -> Node {
     match self {
-      :polygon(rings) => rings.tree(dimensions)
-      :curve_polygon(rings) => :shape(:curve_polygon, label_for(dimensions), rings.tree(dimensions))
+      :polygon(rings) => rings.tree(label)
+      :curve_polygon(rings) => :shape(:curve_polygon, label, rings.tree(label))
     }
   }
 }
 
 pub Geometry is Written {
-  spec fn tree(self, dimensions: Dimensions) -> Node { tree_for(self, dimensions) }
+  spec fn tree(self, label: Dimensions?) -> Node { tree_for(self, label) }
 }
 
 pub spec fn text_of(node: Node) -> [u8] {
@@ -151,5 +148,5 @@ pub spec fn holds_point(node: Node) -> Bool {
 
 // Without labels, only the points can show a shape's dimensions.
 pub spec fn dimensions_shown(geometry: Geometry, dimensions: Dimensions) -> Dimensions {
-  if holds_point(tree_for(geometry, dimensions)) { dimensions } else { :xy }
+  if holds_point(tree_for(geometry, label_for(dimensions))) { dimensions } else { :xy }
 }
