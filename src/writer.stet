@@ -82,8 +82,13 @@ fn Writer.put_curve(edit self, curve: Curve) {
 fn Writer.put_piece(edit self, piece: Piece) {
   claim @has_put(old self, piece)
 
-  if piece is :circular_string(_) { @put_keyword(:circular_string) }
-  @put_points(piece.points())
+  match piece {
+    :line_string(line) => @put_points(line)
+    :circular_string(arcs) => {
+      @put_keyword(:circular_string)
+      @put_points(arcs)
+    }
+  }
 }
 
 fn Writer.put_polygon(edit self, rings: Polygon) {
