@@ -25,15 +25,13 @@
 - A number may have a sign and an exponent, and may leave out the digits on one side of its point.
   NaN and infinities are refused.
 - A coordinate is its value and not its spelling: `1.50` is written back as `1.5`, and `-0` as `0`.
-- A very large or small coordinate is written with an exponent, as in `1e21`.
+- A very large or small coordinate is written with an exponent, as in `1e21` and `1e-22`.
 - A line or a polygon in a COMPOUNDCURVE, CURVEPOLYGON, MULTICURVE or MULTISURFACE means the same
   with or without its keyword, and is written without it. Only those four and collections have
   keywords inside them.
 - A shape keeps its kind and its pieces, even if it has no arc.
 
 ### Dimensions
-- Any keyword may have a label. It reaches inward and never sideways, and all must agree. So in
-  `GEOMETRYCOLLECTION (POINT M (1 2 3), POINT (4 5 6))` the 6 is a height, and the shape is refused.
 - An empty member without a label fits a shape of any dimensions. A shape with no points and no
   labels is XY.
 - If a shape has a label anywhere, that sets its dimensions. Otherwise its first point does, and the
@@ -45,17 +43,13 @@
   ring, and is told that it needs 4 points. A piece of one point is a short line.
 - A ring with fewer than 3 points is refused as too short, and not as unclosed, even with repair.
 - Only GEOMETRYCOLLECTION counts toward the limit on nesting.
-
-### Repair
-- A repair repeats the whole first point, so a ring whose measures run 0, 4, 7 is closed with 0.
 - The straight piece that closes a ring after an arc starts at the arc's whole last point, including
   its measure.
-- There's no limit on the number of repairs. The caller limits the size of a stranger's text.
 
 ### Errors
-- An error's place is in the text as given, even with repair.
 - An error's line and column are counted from 1. A line ends at LF or CR LF, and not at a lone CR.
-- An error quotes at most 40 bytes of a word.
+- An error quotes at most the first 40 bytes of a word, and then `...` if there's more. A number
+  that's out of range is quoted in the same way.
 - A coordinate in a message or a report is measured as it's written out, with its sign, and not as it
   was spelled in the text. One of 41 or 42 characters is shortened too, though that makes it 43.
 - A gap is blamed on the later piece's first point, a wrong count on the whole line or
