@@ -33,7 +33,7 @@ pub fn close_rings(edit geometry: Geometry, dimensions: Dimensions) -> List<Repa
 
   match edit geometry {
     :polygon(rings) => close_polygon(edit rings)
-    :multi_polygon(parts) => repair_each(edit parts, :part, close_polygon)
+    :multi_polygon(parts) => close_polygons(edit parts)
     // allow(deep-input): the geometry comes from the reader, which limits its nesting.
     :collection(members) =>
       repair_each(edit members, :part, (edit member) => close_rings(edit member, dimensions))
@@ -47,6 +47,14 @@ pub fn close_rings(edit geometry: Geometry, dimensions: Dimensions) -> List<Repa
       | :compound_curve(_)
       | :multi_curve(_) => []
   }
+}
+
+fn close_polygons(edit parts: List<Polygon>) -> List<Repair> {
+  claim parts.size == old parts.size
+  claim every index in 0..parts.size { is_repaired_polygon((old parts)[index], parts[index]) }
+  claim result.map(report_of) == numbered(:part, (old parts).map(rings => polygon_reports(rings)))
+
+  repair_each(edit parts, :part, close_polygon)
 }
 
 fn close_surfaces(edit parts: List<Surface>, dimensions: Dimensions) -> List<Repair> {
